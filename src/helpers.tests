@@ -1,0 +1,26 @@
+// Short ways to write test data.
+import ./ranking { Ranking }
+import ./version { Version }
+
+pub const a = Version { number: 0 }
+pub const b = Version { number: 1 }
+pub const c = Version { number: 2 }
+pub const d = Version { number: 3 }
+pub const e = Version { number: 4 }
+
+pub fn first_versions(count: Size) -> List<Version> {
+  List.filled_by(count, number => Version { number })
+}
+
+// Five versions and four places make ties common.
+pub type Place = Size where it < 4
+pub type Places = [Place?; 5]
+
+pub fn ranking_of(places: Places) -> Ranking {
+  var ranking = Ranking {}
+  for number, place in places {
+    if place is some(given) { ranking.places[Version { number }] = given }
+  }
+
+  ranking
+}

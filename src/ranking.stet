@@ -1,0 +1,79 @@
+// A bloc's preferences among the versions, and how the chair writes them, as in "B > A = C".
+import ./version { Version }
+
+// A lower place is better, and versions may share one. Those that are left out come last together.
+pub data Ranking { places: Map<Version, Size> = Map() }
+
+pub fn Ranking.prefers(self, one: Version, other: Version) -> Bool {
+  claim result == is_ranked_above(self, one, other)
+
+  place = @places.get(one) else return false
+  other_place = @places.get(other) else return true
+  place < other_place
+}
+
+pub spec fn is_ranked_above(ranking: Ranking, one: Version, other: Version) -> Bool {
+  ranking.places.has(one)
+    and (not ranking.places.has(other) or ranking.places[one] < ranking.places[other])
+}
+
+pub fn Ranking.forget(edit self, version: Version) {
+  claim not @places.has(version)
+  claim every other: Version {
+    other == version or @places.get(other) == (old @places).get(other)
+  }
+
+  _ = @places.swap_remove(version)
+}
+
+pub Ranking is Shown {
+  fn text(self) -> Text {
+    entries = @places.entry_list().sorted_by(entry => (entry.value, entry.key.number))
+    var written = ""
+    for at, entry in entries {
+      if at > 0 {
+        written.add(if entries[at - 1].value == entry.value { " = " } else { " > " })
+      }
+
+      written.add("{entry.key}")
+    }
+
+    written
+  }
+}
+
+pub type RankingError = unknown(Text) | repeated(Version) | stray_sign
+
+pub RankingError is Shown {
+  fn text(self) -> Text {
+    match self {
+      :unknown(word) => "There's no version {word}. Write letters, best first, as in B > A = C."
+      :repeated(version) => "{version} is ranked twice."
+      :stray_sign => "Each > or = needs a letter on both sides."
+    }
+  }
+}
+
+// Reads letters in either case, best first. A space or a comma can stand for >.
+pub fn Ranking.parse(text: Str, versions: [Version]) -> Ranking {
+  by_letter = Map.of(versions, version => ("{version}", version))
+  spaced = text.upper_ascii().replace(",", " ").replace(">", " > ").replace("=", " = ")
+  var ranking = Ranking {}, place: Size = 0, previous = ">"
+  for word in spaced.words() {
+    if is_sign(word) {
+      if is_sign(previous) { fail RankingError.stray_sign }
+    } else {
+      version = by_letter.get(word) else fail RankingError.unknown(word)
+      if ranking.places.has(version) { fail RankingError.repeated(version) }
+      if previous != "=" { place += 1 }
+      ranking.places[version] = place
+    }
+
+    previous = word
+  }
+
+  if is_sign(previous) and not ranking.places.is_empty() { fail RankingError.stray_sign }
+  ranking
+}
+
+fn is_sign(word: Str) -> Bool { word == ">" or word == "=" }

@@ -1,0 +1,49 @@
+import ./helpers { Places, a, b, c, d, e, first_versions, ranking_of }
+
+fn parsed(text: Str) -> Ranking { Ranking.parse(text, first_versions(5)) }
+
+test "an earlier letter is preferred, and equals aren't preferred either way" {
+  ranking = parsed("B > A = C")
+  expect ranking.prefers(b, a) and ranking.prefers(b, c) and not ranking.prefers(a, b)
+  expect not ranking.prefers(a, c) and not ranking.prefers(c, a)
+}
+
+test "versions that are left out come last together" {
+  ranking = parsed("B > A")
+  expect ranking.prefers(a, d) and not ranking.prefers(d, a)
+  expect not ranking.prefers(d, e) and not ranking.prefers(e, d)
+}
+
+test "case and spacing don't matter, and a space or a comma stands for >" {
+  expect "{parsed(each("b>c=a>e", " B  c = a, e ", "b,a=c,e"))}" == "B > A = C > E"
+}
+
+test "a ranking may be empty" { expect parsed(each("", "  ")) == Ranking {} }
+
+test "a mistake is refused, with its reason" {
+  expect parsed("A > F") fails :unknown("F")
+  expect parsed("abc") fails :unknown("ABC")
+  expect parsed("A < B") fails :unknown("<")
+  expect parsed("A > B = a") fails :repeated(Version { number: 0 })
+  expect parsed(each("> A", "= A", "A >", "A =", "A >= B", "=")) fails :stray_sign
+}
+
+test "forgetting a version leaves the others in order" {
+  var ranking = parsed("C > A > B = D")
+  ranking.forget(a)
+  expect "{ranking}" == "C > B = D"
+}
+
+test "a ranking that's written out reads back with the same preferences" (places: Places) {
+  ranking = ranking_of(places)
+  again = parsed("{ranking}")
+  for one in first_versions(5) {
+    for other in first_versions(5) {
+      expect again.prefers(one, other) == ranking.prefers(one, other)
+    }
+  }
+}
+
+test "any text is either read or refused" (text: Text) {
+  _ = parsed(text) catch _ { return }
+}
