@@ -1,6 +1,7 @@
 // Short ways to write test data.
 import ./ranking { Ranking }
 import ./version { Version }
+import ./voting { Bloc, Members }
 
 pub const a = Version { number: 0 }
 pub const b = Version { number: 1 }
@@ -23,4 +24,9 @@ pub fn ranking_of(places: Places) -> Ranking {
   }
 
   ranking
+}
+
+pub fn bloc(members: Members, ranking: Str) -> Bloc {
+  parsed = Ranking.parse(ranking, first_versions(26)) catch error { panic("{error}") }
+  Bloc { name: "Bloc", members, ranking: parsed }
 }
