@@ -1,4 +1,5 @@
 // Short ways to write test data.
+import ./outline { Outline }
 import ./ranking { Ranking }
 import ./version { Version }
 import ./voting { Bloc, Members }
@@ -29,4 +30,20 @@ pub fn ranking_of(places: Places) -> Ranking {
 pub fn bloc(members: Members, ranking: Str) -> Bloc {
   parsed = Ranking.parse(ranking, first_versions(26)) catch error { panic("{error}") }
   Bloc { name: "Bloc", members, ranking: parsed }
+}
+
+// Reads an outline such as "A .B ..C D", which has a dot for each level of nesting.
+pub fn outline_of(text: Str) -> Outline {
+  var result = Outline.new()
+  for word in text.words() {
+    depth = word.size - 1
+    parent = result.lines.find_last_where(line => line.depth == depth - 1)
+    result.add(Version { number: Int(word[depth] - 'A') }, parent)
+  }
+
+  result
+}
+
+pub fn written(given: Outline) -> Text {
+  given.lines.map(line => ".".repeat(line.depth) + "{line.version}").join(" ")
 }
