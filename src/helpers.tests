@@ -1,5 +1,5 @@
 // Short ways to write test data.
-import ./outline { Outline }
+import ./outline { Move, Outline }
 import ./ranking { Ranking }
 import ./version { Version }
 import ./voting { Bloc, Members }
@@ -46,4 +46,27 @@ pub fn outline_of(text: Str) -> Outline {
 
 pub fn written(given: Outline) -> Text {
   given.lines.map(line => ".".repeat(line.depth) + "{line.version}").join(" ")
+}
+
+// A majority prefers A to B, B to C and C to A.
+pub fn divided_board() -> List<Bloc> { [bloc(4, "A B C"), bloc(3, "B C A"), bloc(2, "C A B")] }
+
+// Small blocs make tied votes common.
+pub type FewMembers = Int where 1 <= it <= 3
+pub data SampleBloc { members: FewMembers, places: Places, is_absent: Bool }
+
+pub fn blocs_of(samples: [SampleBloc]) -> List<Bloc> {
+  samples.map(sample => Bloc {
+    name: "Bloc",
+    members: sample.members,
+    ranking: ranking_of(sample.places),
+    is_present: not sample.is_absent,
+  })
+}
+
+// Returns some outline of the five versions from A to E.
+pub fn outline_after(moves: [(u8, Move)]) -> Outline {
+  var result = outline_of("A .B ..C D .E")
+  for (choice, move) in moves { _ = result.move(Int(choice) % 5, move) }
+  result
 }

@@ -1,0 +1,88 @@
+// Plays out an outline as a series of two-way votes.
+import ./outline { Line, Outline, times_listed }
+import ./version { Version }
+import ./voting { Bloc, Tally, beats, count_votes, is_true_count }
+
+// A vote on replacing the standing text with the proposed one.
+pub data Vote { proposed: Version, standing: Version, tally: Tally }
+
+pub data Meeting { votes: List<Vote>, winner: Version }
+
+// A proposal has to win outright, so a tie keeps the standing text.
+spec fn loser(blocs: [Bloc], vote: Vote) -> Version {
+  if beats(blocs, vote.proposed, vote.standing) { vote.standing } else { vote.proposed }
+}
+
+spec fn times_voted_out(blocs: [Bloc], votes: [Vote], version: Version) -> Int {
+  votes.count(vote => loser(blocs, vote) == version)
+}
+
+spec fn are_true_counts(blocs: [Bloc], votes: [Vote]) -> Bool {
+  every vote in votes {
+    is_true_count(blocs, vote.proposed, vote.standing, vote.tally)
+  }
+}
+
+// Rivals are taken from the top down. The amendments to each are settled first, and whatever
+// survives them is put against the text that stands by then. Returns none for an empty outline.
+pub fn play(outline: Outline, blocs: [Bloc]) -> Meeting? {
+  claim (result is none) == outline.lines.is_empty()
+  claim if result is some(meeting) { are_true_counts(blocs, meeting.votes) }
+
+  // The winner is never voted out, and every other version is voted out exactly once.
+  claim if result is some(meeting) {
+    every version: Version {
+      times_voted_out(blocs, meeting.votes, version) + Int(version == meeting.winner)
+        == times_listed(outline.lines, version)
+    }
+  }
+
+  // These lines are still open to amendment, and each holds the text that stands there now.
+  var pending = List<Line>(), votes = List<Vote>()
+  for at, line in outline.lines {
+    invariant pending.is_empty() == (at == 0) and are_true_counts(blocs, votes)
+    invariant every version: Version {
+      times_voted_out(blocs, votes, version) + times_listed(pending, version)
+        == times_listed(outline.lines[..at], version)
+    }
+
+    settle(edit pending, edit votes, line.depth, blocs)
+    pending.push(line)
+  }
+
+  settle(edit pending, edit votes, 0, blocs)
+  Meeting { votes, winner: (try pending.first()).version }
+}
+
+// Puts each pending line of this depth or deeper to the vote, starting with the innermost. The
+// first motion always stays, since it's the standing text for the motions that follow it.
+fn settle(edit pending: List<Line>, edit votes: List<Vote>, depth: Size, blocs: [Bloc]) {
+  claim pending.is_empty() == (old pending).is_empty()
+  claim depth > 0 or pending.size <= 1
+  claim if are_true_counts(blocs, old votes) { are_true_counts(blocs, votes) }
+  claim every version: Version {
+    times_voted_out(blocs, votes, version) + times_listed(pending, version)
+      == times_voted_out(blocs, old votes, version) + times_listed(old pending, version)
+  }
+
+  while pending.size >= 2 and pending[pending.size - 1].depth >= depth {
+    last = pending.size - 1
+    proposed = pending[last].version
+    standing = pending[last - 1].version
+    tally = count_votes(blocs, proposed, standing)
+    votes.push(Vote { proposed, standing, tally })
+    if tally.is_carried() { pending[last - 1].version = proposed }
+    pending.truncate(last)
+  }
+}
+
+// Returns how each of the other versions would do if it were proposed against the winner.
+pub fn challenges(versions: [Version], winner: Version, blocs: [Bloc]) -> List<Vote> {
+  claim are_true_counts(blocs, result)
+  claim every vote in result { vote.standing == winner }
+  claim result.map(vote => vote.proposed) == versions.filter(version => version != winner)
+
+  versions.filter(version => version != winner).map(rival => {
+    Vote { proposed: rival, standing: winner, tally: count_votes(blocs, rival, winner) }
+  })
+}
