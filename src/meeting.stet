@@ -23,6 +23,34 @@ spec fn are_true_counts(blocs: [Bloc], votes: [Vote]) -> Bool {
   }
 }
 
+// Each member of the group beats every listed version that's outside it.
+pub spec fn is_dominant(blocs: [Bloc], lines: [Line], group: Set<Version>) -> Bool {
+  every member in group {
+    every line in lines {
+      group.has(line.version) or beats(blocs, member, line.version)
+    }
+  }
+}
+
+spec fn lists_any_of(lines: [Line], group: Set<Version>) -> Bool {
+  any line in lines { group.has(line.version) }
+}
+
+pub proof fn dominates_part(blocs: [Bloc], lines: [Line], some_lines: [Line]) {
+  require every version: Version {
+    times_listed(some_lines, version) <= times_listed(lines, version)
+  }
+
+  claim every group: Set<Version> {
+    if is_dominant(blocs, lines, group) { is_dominant(blocs, some_lines, group) }
+  }
+
+  prove every line in some_lines { times_listed(some_lines, line.version) > 0 }
+  prove every line in some_lines {
+    any other in lines { other.version == line.version }
+  }
+}
+
 // Rivals are taken from the top down. The amendments to each are settled first, and whatever
 // survives them is put against the text that stands by then. Returns none for an empty outline.
 pub fn play(outline: Outline, blocs: [Bloc]) -> Meeting? {
@@ -37,6 +65,14 @@ pub fn play(outline: Outline, blocs: [Bloc]) -> Meeting? {
     }
   }
 
+  // No order lets an outsider past a group that beats all outsiders. So a version that beats every
+  // other always wins, and one that loses to every other never does.
+  claim every group: Set<Version> {
+    if is_dominant(blocs, outline.lines, group) and lists_any_of(outline.lines, group) {
+      result is some(meeting) and group.has(meeting.winner)
+    }
+  }
+
   // These lines are still open to amendment, and each holds the text that stands there now.
   var pending = List<Line>(), votes = List<Vote>()
   for at, line in outline.lines {
@@ -46,10 +82,18 @@ pub fn play(outline: Outline, blocs: [Bloc]) -> Meeting? {
         == times_listed(outline.lines[..at], version)
     }
 
+    invariant every group: Set<Version> {
+      if is_dominant(blocs, outline.lines, group) and lists_any_of(outline.lines[..at], group) {
+        lists_any_of(pending, group)
+      }
+    }
+
+    proof dominates_part(blocs, outline.lines, pending)
     settle(edit pending, edit votes, line.depth, blocs)
     pending.push(line)
   }
 
+  proof dominates_part(blocs, outline.lines, pending)
   settle(edit pending, edit votes, 0, blocs)
   Meeting { votes, winner: (try pending.first()).version }
 }
@@ -63,6 +107,12 @@ fn settle(edit pending: List<Line>, edit votes: List<Vote>, depth: Size, blocs: 
   claim every version: Version {
     times_voted_out(blocs, votes, version) + times_listed(pending, version)
       == times_voted_out(blocs, old votes, version) + times_listed(old pending, version)
+  }
+
+  claim every group: Set<Version> {
+    if is_dominant(blocs, old pending, group) and lists_any_of(old pending, group) {
+      lists_any_of(pending, group)
+    }
   }
 
   while pending.size >= 2 and pending[pending.size - 1].depth >= depth {

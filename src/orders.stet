@@ -1,0 +1,60 @@
+// What other orders of voting would do.
+import graph
+import ./meeting { dominates_part, is_dominant, play }
+import ./outline { Outline, times_listed }
+import ./version { Version }
+import ./voting { Bloc, count_votes }
+
+// Returns the versions that win under some outline, given the winner under one. They're the
+// smallest group whose members all beat every outsider, which is known as the Smith set.
+pub fn possible_winners(outline: Outline, winner: Version, blocs: [Bloc]) -> Set<Version> {
+  claim result.has(winner)
+  claim is_dominant(blocs, outline.lines, result)
+
+  versions = outline.lines.map(line => line.version)
+  graph.reachable([winner], member => {
+    versions.filter(rival => not count_votes(blocs, member, rival).is_carried())
+  })
+}
+
+// However the same versions are nested and ordered, the winner is one of those that were named.
+pub proof fn no_order_elects_another(outline: Outline, other: Outline, blocs: [Bloc]) {
+  require every version: Version {
+    times_listed(outline.lines, version) == times_listed(other.lines, version)
+  }
+
+  claim if play(outline, blocs) is some(first) and play(other, blocs) is some(second) {
+    possible_winners(outline, first.winner, blocs).has(second.winner)
+  }
+
+  dominates_part(blocs, outline.lines, other.lines)
+  prove if play(outline, blocs) is some(first) { times_listed(other.lines, first.winner) > 0 }
+}
+
+// Returns an outline of these versions under which `favorite` wins, if there is one. It's the
+// first motion, and each of the others amends a text that it can't beat, so every vote fails.
+pub fn winning_order(versions: [Version], favorite: Version, blocs: [Bloc]) -> Outline? {
+  var outline = Outline.new(), waiting = Deque<Version>()
+  var unplaced = versions.filter(version => version != favorite)
+  outline.add(favorite)  // allow(slow-guard): the outline is empty.
+  waiting.push_back(favorite)
+
+  // Going breadth first keeps the nesting shallow.
+  while waiting.pop_front() is some(standing) {
+    row = outline.row_of(standing) else panic("a version is placed before it waits")
+    var stronger = List<Version>()
+    for rival in unplaced {
+      if count_votes(blocs, rival, standing).is_carried() {
+        stronger.push(rival)
+      } else {
+        // allow(slow-guard): inserting a line takes a pass over the outline anyway.
+        outline.add(rival, parent: row)
+        waiting.push_back(rival)
+      }
+    }
+
+    unplaced = stronger
+  }
+
+  if unplaced.is_empty() { outline } else { none }
+}
