@@ -1,0 +1,67 @@
+// All that the chair has entered: the versions, their outline and the blocs.
+import ./outline { Move, Outline }
+import ./ranking { Ranking }
+import ./version { Version }
+import ./voting { Bloc, Members }
+
+pub type Plan {
+  pub readonly outline: Outline,
+  // There's one for each version in the outline.
+  titles: Map<Version, Text>,
+  pub blocs: List<Bloc>,
+}
+
+pub fn Plan.new() -> Plan { Plan { outline: Outline.new(), titles: Map(), blocs: [] } }
+
+pub fn Plan.title(self, version: Version) -> Str {
+  @titles.get(version) else panic("{version} isn't in the plan")
+}
+
+// Adds a motion, or an amendment to the row `parent`, under the first letter that's free.
+pub fn Plan.add_version(edit self, title: Str, parent: Size? = none) -> Version {
+  var version = Version { number: 0 }
+  while @titles.has(version) { version.number += 1 }
+
+  // allow(slow-guard): inserting a line takes a pass over the outline anyway.
+  @outline.add(version, parent)
+  @titles[version] = title
+  version
+}
+
+pub fn Plan.retitle(edit self, row: Size, title: Str) {
+  @titles[@outline.lines[row].version] = title
+}
+
+pub fn Plan.remove_version(edit self, row: Size) {
+  // The next version to get this letter mustn't inherit its supporters.
+  claim every bloc in @blocs {
+    not bloc.ranking.places.has((old @outline).lines[row].version)
+  }
+
+  version = @outline.lines[row].version
+  @outline.remove(row)
+  _ = @titles.swap_remove(version)
+  for edit bloc in @blocs { bloc.ranking.forget(version) }
+}
+
+pub fn Plan.move(edit self, row: Size, move: Move) -> Bool { @outline.move(row, move) }
+
+// A board whose result depends on the order, for a first look at the program.
+pub fn Plan.example() -> Plan {
+  var plan = Plan.new()
+  _ = plan.add_version("Current policy")
+  _ = plan.add_version("Pay maintainers")
+  _ = plan.add_version("Cap each grant", parent: 1)
+  _ = plan.add_version("Match donations")
+  _ = plan.add_version("Security work only", parent: 3)
+  plan.add_example_bloc("Maintainers", 5, "B > C > D = E > A")
+  plan.add_example_bloc("Sponsors", 4, "D > E > A > B > C")
+  plan.add_example_bloc("Stewards", 4, "A > C > B > E > D")
+  plan.add_example_bloc("Users", 2, "E > D > A = C > B")
+  plan
+}
+
+fn Plan.add_example_bloc(edit self, name: Str, members: Members, written: Str) {
+  ranking = Ranking.parse(written, @outline.versions()) catch error { panic("{error}") }
+  @blocs.push(Bloc { name, members, ranking })
+}
