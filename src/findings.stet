@@ -1,0 +1,60 @@
+// Everything that the report has to say about an outline, before it's put into words.
+import ./circles { Circle, find_circles }
+import ./meeting { Meeting, Vote, challenges, play }
+import ./orders { possible_winners }
+import ./outline { Outline }
+import ./version { Version }
+import ./voting { Bloc, beats, is_true_count }
+
+pub data Findings {
+  meeting: Meeting,
+  // Each other version, as if it were proposed against the winner.
+  challenges: List<Vote>,
+  // The challenges that would carry.
+  upsets: List<Vote>,
+  // The versions that win under some outline, which include the winner.
+  possible_winners: List<Version>,
+  circles: List<Circle>,
+}
+
+// Returns none for an empty outline.
+pub fn examine(outline: Outline, blocs: [Bloc]) -> Findings? {
+  claim result?.meeting == play(outline, blocs)
+
+  // Every version that would beat the winner is named.
+  claim if result is some(found) {
+    every line in outline.lines {
+      if beats(blocs, line.version, found.meeting.winner) {
+        any upset in found.upsets { upset.proposed == line.version }
+      }
+    }
+  }
+
+  // Each one that's named does beat the winner, and has the right count.
+  claim if result is some(found) {
+    every upset in found.upsets {
+      beats(blocs, upset.proposed, found.meeting.winner)
+        and is_true_count(blocs, upset.proposed, found.meeting.winner, upset.tally)
+    }
+  }
+
+  // No possible winner is left off the list.
+  claim if result is some(found) {
+    every line in outline.lines {
+      found.possible_winners.has(line.version)
+        == possible_winners(outline, found.meeting.winner, blocs).has(line.version)
+    }
+  }
+
+  meeting = try play(outline, blocs)
+  versions = outline.versions()
+  against_winner = challenges(versions, meeting.winner, blocs)
+  could_win = possible_winners(outline, meeting.winner, blocs)
+  Findings {
+    meeting,
+    challenges: against_winner,
+    upsets: against_winner.filter(vote => vote.tally.is_carried()),
+    possible_winners: versions.filter(version => could_win.has(version)),
+    circles: find_circles(versions, blocs),
+  }
+}

@@ -1,0 +1,153 @@
+// Puts the findings into words, for the screen and for printing.
+import printf
+import ./circles { Circle }
+import ./findings { Findings, examine }
+import ./meeting { Vote }
+import ./plan { Plan }
+import ./version { Version }
+import ./voting { Bloc, count_votes, members_taking_part }
+
+pub type Tone = heading | plain | winner | warning | reassurance
+
+pub data Paragraph { text: Text, tone: Tone = :plain, indent: Size = 2 }
+
+// Returns nothing for a plan that has no versions.
+pub fn report(plan: Plan) -> List<Paragraph> {
+  found = examine(plan.outline, plan.blocs) else return []
+  joined([
+    section("Result", result_paragraphs(plan, found)),
+    section("Agenda, with {attendance(plan)} taking part", agenda(plan, found.meeting.votes)),
+    section("Each rival against the winner", found.challenges.map(vote => challenge(plan, vote))),
+    section("Circular majorities", found.circles.map(circle => describe_circle(plan, circle))),
+  ])
+}
+
+// The printed report begins with what was entered, so that a reader can check it.
+pub fn printed(plan: Plan) -> Text {
+  outline = plan.outline.lines.map(line => {
+    Paragraph { text: named(plan, line.version), indent: 2 + 2 * line.depth }
+  })
+
+  blocs = plan.blocs.map(bloc => Paragraph { text: describe_bloc(plan, bloc) })
+
+  var output = ""
+  for paragraph in joined([section("Outline", outline), section("Blocs", blocs), report(plan)]) {
+    output.add("{" ".repeat(paragraph.indent)}{printf.replace_control_chars(paragraph.text)}\n")
+  }
+
+  output
+}
+
+// A section with nothing to say is left out.
+fn section(title: Str, paragraphs: [Paragraph]) -> List<Paragraph> {
+  if paragraphs.is_empty() { return [] }
+  [Paragraph { text: title, tone: :heading, indent: 0 }] + paragraphs
+}
+
+fn joined(sections: [List<Paragraph>]) -> List<Paragraph> {
+  sections.filter(part => not part.is_empty()).join([Paragraph { text: "", indent: 0 }])
+}
+
+fn result_paragraphs(plan: Plan, found: Findings) -> List<Paragraph> {
+  winner = found.meeting.winner
+  if found.challenges.is_empty() {
+    return [Paragraph { text: "{named(plan, winner)} wins unopposed.", tone: :winner }]
+  }
+
+  var paragraphs: List<Paragraph> = [
+    Paragraph { text: "{named(plan, winner)} wins.", tone: :winner },
+  ]
+  if members_taking_part(plan.blocs) == 0 {
+    paragraphs.push(warning("Nobody is taking part, so every vote is a tie."))
+  }
+
+  paragraphs.push(order_verdict(found))
+  for upset in found.upsets {
+    rival = named(plan, upset.proposed)
+    paragraphs.push(warning("{rival} would beat {winner} head to head: {upset.tally}."))
+  }
+
+  if not found.circles.is_empty() {
+    paragraphs.push(Paragraph { text: "Some majorities are circular, as listed below." })
+  }
+
+  paragraphs
+}
+
+fn order_verdict(found: Findings) -> Paragraph {
+  if found.possible_winners.size > 1 {
+    letters = listed(found.possible_winners.map(version => "{version}"), "or")
+    return warning("The order of voting decides the result: {letters} could win.")
+  }
+
+  Paragraph {
+    text: "The order of voting doesn't matter: {found.meeting.winner} beats every rival.",
+    tone: :reassurance,
+  }
+}
+
+fn agenda(plan: Plan, votes: [Vote]) -> List<Paragraph> {
+  var paragraphs = List<Paragraph>()
+  for at, vote in votes {
+    number = "{at + 1}. "
+    question = "Replace {named(plan, vote.standing)} with {named(plan, vote.proposed)}?"
+    paragraphs.push(Paragraph { text: number + question })
+    paragraphs.push(Paragraph { text: "{vote.tally}. {outcome(vote)}", indent: 2 + number.size })
+  }
+
+  paragraphs
+}
+
+fn outcome(vote: Vote) -> Text {
+  if vote.tally.is_carried() {
+    return "Carried, so {vote.proposed} replaces {vote.standing}."
+  }
+
+  "{if vote.tally.is_tied() { "Tied" } else { "Defeated" }}, so {vote.standing} stands."
+}
+
+fn challenge(plan: Plan, vote: Vote) -> Paragraph {
+  rival = named(plan, vote.proposed)
+  if vote.tally.is_carried() {
+    return warning("{rival} beats {vote.standing}: {vote.tally}.")
+  }
+
+  verb = if vote.tally.is_tied() { "ties with" } else { "loses to" }
+  Paragraph { text: "{rival} {verb} {vote.standing}: {vote.tally}." }
+}
+
+fn describe_circle(plan: Plan, circle: Circle) -> Paragraph {
+  var steps = List<Text>()
+  for at, version in circle {
+    next = circle[(at + 1) % circle.size]
+    tally = count_votes(plan.blocs, version, next)
+    steps.push("{version} beats {next} by {tally.in_favor} to {tally.against}")
+  }
+
+  Paragraph { text: "{listed(steps, "and")}." }
+}
+
+fn describe_bloc(plan: Plan, bloc: Bloc) -> Text {
+  absence = if bloc.is_present { "" } else { ", absent" }
+  "{bloc.name} ({bloc.members.with_noun("member", "members")}{absence}): {preferences(plan, bloc)}"
+}
+
+pub fn preferences(plan: Plan, bloc: Bloc) -> Text {
+  ranked = bloc.ranking.places.size
+  if ranked == 0 { return "no preferences" }
+  if ranked < plan.outline.lines.size { "{bloc.ranking} > the rest" } else { "{bloc.ranking}" }
+}
+
+fn attendance(plan: Plan) -> Text {
+  members = members_taking_part(plan.blocs)
+  if members == 1 { "1 member" } else { "{members} members" }
+}
+
+pub fn named(plan: Plan, version: Version) -> Text { "{version} ({plan.title(version)})" }
+
+fn warning(text: Str) -> Paragraph { Paragraph { text, tone: :warning } }
+
+// Joins two or more items, as in "A, B or C".
+fn listed(items: [Text], conjunction: Str) -> Text {
+  "{items[..items.size - 1].join(", ")} {conjunction} {items[items.size - 1]}"
+}
