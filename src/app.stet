@@ -2,20 +2,35 @@
 import unicode
 import ./outline { Move }
 import ./plan { Plan }
+import ./ranking { Ranking }
 import ./report { Paragraph, report }
 import ./version { Version }
+import ./voting { Bloc, Members }
 
 // What a title that's being typed is for. The numbers are rows of the outline.
 pub type Purpose = motion | amend(Size) | rename(Size)
 
 pub data TitleForm { purpose: Purpose, title: Text = "" }
 
+// `row` is the bloc that's being edited, or none for a new one.
+pub data BlocForm { row: Size? = none, name: Text = "", members: Text = "", ranking: Text = "" }
+
+pub table BlocField | label: Str {
+  bloc_name         | "Name"
+  members           | "Members"
+  ranking           | "Ranking"
+}
+
+pub data FieldError { field: BlocField, message: Text }
+
 pub type App {
   pub readonly plan: Plan,
   // The view runs several times for each key, so the report is only worked out after a change.
   pub readonly report: Frozen<List<Paragraph>>,
   pub selected_row: Size = 0,
+  pub selected_bloc: Size = 0,
   pub title_form: TitleForm? = none,
+  pub bloc_form: BlocForm? = none,
   // Says why the last key did nothing, or what else it did.
   pub notice: Text = "",
 }
@@ -58,9 +73,13 @@ pub fn App.submit_title(edit self) {
     }
   }
 
+  is_new = form.purpose is not :rename(_)
   @title_form = none
   @adopt(plan)
   @select(version)
+  if is_new and not @plan.blocs.is_empty() {
+    @notice = "Every bloc puts {version} last until you add it to their rankings."
+  }
 }
 
 pub fn App.remove_version(edit self) {
@@ -87,3 +106,71 @@ pub fn App.move_version(edit self, move: Move) {
 }
 
 pub fn App.load_example(edit self) { @adopt(Plan.example()) }
+
+pub fn App.edit_bloc(edit self) {
+  bloc = @plan.blocs[@selected_bloc]
+  @bloc_form = BlocForm {
+    row: @selected_bloc,
+    name: bloc.name,
+    members: "{bloc.members}",
+    ranking: "{bloc.ranking}",
+  }
+}
+
+fn BlocForm.to_bloc(self, versions: [Version]) -> Bloc {
+  name = unicode.trim(@name)
+  if name.is_empty() {
+    fail FieldError { field: :bloc_name, message: "Type a name for the bloc." }
+  }
+
+  members =
+    Members.of(unicode.trim(@members).to_int() else fail bad_members()) else fail bad_members()
+  ranking = Ranking.parse(@ranking, versions) catch error {
+    fail FieldError { field: :ranking, message: "{error}" }
+  }
+
+  Bloc { name, members, ranking }
+}
+
+fn bad_members() -> FieldError {
+  FieldError { field: :members, message: "Members is a whole number from 1 to {Int.max_value()}." }
+}
+
+// Fails with the first field that's wrong, and leaves the form open.
+pub fn App.submit_bloc(edit self) {
+  form = @bloc_form else panic("the form isn't open")
+  bloc = form.to_bloc(@plan.outline.versions())
+  var plan = copy @plan
+  if form.row is some(row) {
+    plan.blocs[row] = Bloc { ..bloc, is_present: plan.blocs[row].is_present }
+  } else {
+    @selected_bloc = plan.blocs.size
+    plan.blocs.push(bloc)
+  }
+
+  @bloc_form = none
+  @adopt(plan)
+}
+
+pub fn App.remove_bloc(edit self) {
+  var plan = copy @plan
+  plan.blocs.remove(@selected_bloc)
+  @selected_bloc = min(@selected_bloc, max(plan.blocs.size - 1, 0))
+  @adopt(plan)
+}
+
+pub fn App.toggle_presence(edit self) {
+  var plan = copy @plan
+  edit bloc = plan.blocs[@selected_bloc]
+  bloc.is_present = not bloc.is_present
+  @adopt(plan)
+}
+
+pub fn App.resize_bloc(edit self, change: Int) {
+  var plan = copy @plan
+  edit bloc = plan.blocs[@selected_bloc]
+  total = bloc.members.checked_add(change) else return @notice.add(bad_members().message)
+  bloc.members = Members.of(total)
+    else return @notice.add("A bloc needs a member. Press Space to mark it absent.")
+  @adopt(plan)
+}

@@ -1,6 +1,6 @@
 // The dialogs in which the chair types.
 import extra/term_ui as ui
-import ./app { App }
+import ./app { App, BlocField }
 import ./report { named }
 
 const width = ui.Length.fixed(64)
@@ -15,10 +15,52 @@ pub fn title_dialog(edit app: App) {
 
   ui.dialog("title", heading, width: width, () => {
     edit form = app.title_form else return
-    if field("Title", edit form.title, "a few words for this version") { app.submit_title() }
+    if field("Title", edit form.title, "a few words for this version") {
+      app.submit_title()
+      if app.title_form is none { ui.focus("outline") }
+    }
+
     footer(app.notice, "Enter accepts, and Esc cancels.")
     if ui.is_pressed(:escape) { app.title_form = none }
   })
+}
+
+const ranking_hint = """
+  Rank the letters, best first, with = between equals. Any left out come last. Enter moves on, and Esc cancels.
+  """
+
+pub fn bloc_dialog(edit app: App) {
+  heading = if app.bloc_form?.row is none { "New bloc" } else { "Edit the bloc" }
+  ui.dialog("bloc", heading, width: width, () => {
+    edit form = app.bloc_form else return
+    if field(BlocField.bloc_name.label, edit form.name, "who they are") {
+      ui.focus(BlocField.members.label)
+    }
+
+    if field(BlocField.members.label, edit form.members, "how many votes they cast") {
+      ui.focus(BlocField.ranking.label)
+    }
+
+    if field(BlocField.ranking.label, edit form.ranking, "such as B > A = C") {
+      submit_bloc(edit app)
+    }
+
+    footer(app.notice, ranking_hint)
+
+    // The dialog may cover the outline.
+    ui.separator()
+    for version in app.plan.outline.versions() { ui.label("{version}  {app.plan.title(version)}") }
+    if ui.is_pressed(:escape) { app.bloc_form = none }
+  })
+}
+
+fn submit_bloc(edit app: App) {
+  app.submit_bloc() catch error {
+    app.notice = error.message
+    return ui.focus(error.field.label)
+  }
+
+  ui.focus("blocs")
 }
 
 // Returns true when Enter is pressed in it.

@@ -135,7 +135,7 @@ fn describe_bloc(plan: Plan, bloc: Bloc) -> Text {
 pub fn preferences(plan: Plan, bloc: Bloc) -> Text {
   ranked = bloc.ranking.places.size
   if ranked == 0 { return "no preferences" }
-  if ranked < plan.outline.lines.size { "{bloc.ranking} > the rest" } else { "{bloc.ranking}" }
+  if ranked < plan.outline.lines.size { "{bloc.ranking} > rest" } else { "{bloc.ranking}" }
 }
 
 fn attendance(plan: Plan) -> Text {

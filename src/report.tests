@@ -46,7 +46,7 @@ test "the report for a divided board" {
 test "a version that beats all the others is safe from the order" {
   text = printed(plan_of(3, [bloc(1, "B")]))
   expect text.contains("The order of voting doesn't matter: B beats every rival.")
-  expect text.contains("Bloc (1 member): B > the rest") and text.contains("with 1 member taking")
+  expect text.contains("Bloc (1 member): B > rest") and text.contains("with 1 member taking")
   expect not text.contains("would beat") and not text.contains("ircular")
 }
 

@@ -1,9 +1,12 @@
 // What the screen shows, and what each key does.
 import extra/term_ui as ui
 import extra/tui { Run, Style }
-import ./app { App }
+import ./app { App, BlocForm }
 import ./forms
-import ./report { Tone }
+import ./report { Tone, preferences }
+
+// A longer name is cut short in the list, to leave room for the ranking.
+const max_name_width = 14
 
 const muted = Style { dim: true }
 const letter_style = Style { color: :cyan, bold: true }
@@ -34,17 +37,22 @@ pub fn show(edit app: App) {
     // The report keeps over half of the screen, however long the lists are.
     longest = max(app.plan.outline.lines.size, app.plan.blocs.size)
     list_rows = max(min(longest + 2, rows * 2 / 5), 3)
-    ui.row(height: :fixed(list_rows), () => outline_panel(edit app))
+    ui.row(height: :fixed(list_rows), () => {
+      outline_panel(edit app)
+      bloc_panel(edit app)
+    })
+
     report_panel(app)
   })
 
   shortcuts(edit app)
   status_line(app)
   if app.title_form is not none { forms.title_dialog(edit app) }
+  if app.bloc_form is not none { forms.bloc_dialog(edit app) }
 }
 
 fn outline_panel(edit app: App) {
-  ui.panel("Outline", width: :fill, padding: (1, 0), () => {
+  ui.panel("Outline", width: :percent(42), padding: (1, 0), () => {
     app.selected_row = ui.list("outline", app.plan.outline.lines.size, app.selected_row, row => {
       line = app.plan.outline.lines[row]
       branch = if line.depth == 0 { "" } else { "  ".repeat(line.depth - 1) + "└ " }
@@ -73,6 +81,34 @@ fn outline_keys(edit app: App) {
   if ui.is_pressed(:char('d'), help: "delete") or ui.is_pressed(:delete) { app.remove_version() }
 }
 
+fn bloc_panel(edit app: App) {
+  ui.panel("Blocs", width: :fill, padding: (1, 0), () => {
+    blocs = app.plan.blocs
+    name_width = min(blocs.map(bloc => tui.display_width(bloc.name)).max() else 0, max_name_width)
+    count_width = blocs.map(bloc => "{bloc.members}".size).max() else 0
+    app.selected_bloc = ui.list("blocs", blocs.size, app.selected_bloc, row => {
+      bloc = blocs[row]
+      style = if bloc.is_present { Style {} } else { muted }
+      ranking = preferences(app.plan, bloc)
+      ui.row(gap: 2, () => {
+        ui.label(bloc.name, style: style, width: :fixed(name_width))
+        ui.label("{bloc.members}", style: style, align: :right, width: :fixed(count_width))
+        ui.label(if bloc.is_present { ranking } else { "absent" }, style: style, width: :fill)
+      })
+    })
+
+    if not app.plan.blocs.is_empty() { bloc_keys(edit app) }
+  })
+}
+
+fn bloc_keys(edit app: App) {
+  if ui.is_pressed(:char('e'), help: "edit") or ui.is_pressed(:enter) { app.edit_bloc() }
+  if ui.is_pressed(:char('+'), help: "more") { app.resize_bloc(1) }
+  if ui.is_pressed(:char('-'), help: "fewer") { app.resize_bloc(-1) }
+  if ui.is_pressed(:char(' '), help: "absent") { app.toggle_presence() }
+  if ui.is_pressed(:char('d'), help: "delete") or ui.is_pressed(:delete) { app.remove_bloc() }
+}
+
 fn report_panel(app: App) {
   ui.panel("Report", height: :fill, padding: (1, 0), () => {
     paragraphs = app.report.value
@@ -91,12 +127,15 @@ fn report_panel(app: App) {
 // These work in every panel.
 fn shortcuts(edit app: App) {
   if ui.is_pressed(:char('m'), help: "add motion") { app.ask_for_title(:motion) }
+  if ui.is_pressed(:char('b'), help: "add bloc") { app.bloc_form = BlocForm {} }
   is_blank = app.plan.outline.lines.is_empty() and app.plan.blocs.is_empty()
   if is_blank and ui.is_pressed(:char('x'), help: "example") { app.load_example() }
   if ui.is_pressed(:char('q'), help: "print and quit") { ui.quit() }
 }
 
 fn status_line(app: App) {
-  if app.notice.is_empty() or app.title_form is not none { return ui.key_help() }
+  // A form shows its own notices.
+  has_form = app.title_form is not none or app.bloc_form is not none
+  if app.notice.is_empty() or has_form { return ui.key_help() }
   ui.text(app.notice, style: style_of(:warning))
 }

@@ -67,6 +67,55 @@ test "versions can be deleted until none is left" {
 
 test "the example never replaces the chair's own work" { expect after("mOld\rx").outline() == "A" }
 
+test "a bloc is entered, and its votes count" {
+  trial = after("mOld\rmNew\rbStaff\r3\rb a\r")
+  expect trial.screen.contains("Staff  3  B > A") and trial.screen.contains("B (New) wins.")
+  expect trial.session.focused_name() == "blocs"
+}
+
+test "a mistake in a bloc is explained, and the focus goes to its field" {
+  (keys, message, name) = each(
+    ("\r3\rA\r", "Type a name", "Name"),
+    ("Staff\r\rA\r", "whole number", "Members"),
+    ("Staff\r0\rA\r", "whole number", "Members"),
+    ("Staff\r-2\rA\r", "whole number", "Members"),
+    ("Staff\r9223372036854775808\rA\r", "whole number", "Members"),
+    ("Staff\r3\rA > F\r", "There's no version F.", "Ranking"),
+  )
+  trial = after("xb{keys}")
+  expect trial.screen.contains(message) and trial.session.focused_name() == name
+  expect trial.app.plan.blocs.size == 4
+}
+
+test "a bloc is edited, and stays absent" {
+  trial = after("x\t{down} e too\r0\r{clear_field}c\r")
+  bloc = trial.app.plan.blocs[1]
+  expect bloc.name == "Sponsors too" and bloc.members == 40 and "{bloc.ranking}" == "C"
+  expect not bloc.is_present and trial.screen.contains("absent")
+  expect after("x\te too{escape}").app.plan.blocs[0].name == "Maintainers"
+}
+
+test "Space, + and - change who takes part" {
+  expect after("x\t ").screen.contains("with 10 members taking part")
+  expect after("x\t  ++-").screen.contains("with 16 members taking part")
+}
+
+test "a bloc's size stays in range" {
+  expect after("x\t-----").screen.contains("A bloc needs a member.")
+  expect after("bAll\r9223372036854775807\r\r+").screen.contains("whole number")
+}
+
+test "blocs can be deleted until none is left" {
+  expect after("x\t{down}d").app.plan.blocs.map(bloc => bloc.members) == [5, 4, 2]
+  expect after("x\t{down.repeat(3)}ddddde+ ").screen.contains("Nobody is taking part")
+}
+
+test "a new version comes last for the blocs that are there, and the chair is told" {
+  trial = after("x\tmLate\r")
+  expect trial.screen.contains("Every bloc puts F last") and trial.screen.contains("A > rest")
+  expect trial.session.focused_name() == "outline"
+}
+
 test "a screen of any size can be drawn" (columns: u8, rows: u8) {
-  _ = after(each("", "x", "xa"), (Int(columns), Int(rows)))
+  _ = after(each("", "x", "xa", "xb"), (Int(columns), Int(rows)))
 }
