@@ -1,5 +1,6 @@
 // The state of the interface, and what the chair can do to it. This knows nothing of the screen.
 import unicode
+import ./meeting { play }
 import ./outline { Move }
 import ./plan { Plan }
 import ./ranking { Ranking }
@@ -27,6 +28,8 @@ pub type App {
   pub readonly plan: Plan,
   // The view runs several times for each key, so the report is only worked out after a change.
   pub readonly report: Frozen<List<Paragraph>>,
+  // The plan before each change, with the latest last.
+  history: List<Frozen<Plan>> = [],
   pub selected_row: Size = 0,
   pub selected_bloc: Size = 0,
   pub title_form: TitleForm? = none,
@@ -41,10 +44,27 @@ pub fn App.new(take plan: Plan = Plan.new()) -> App {
   App { report: Frozen.of(report(plan)), plan }
 }
 
-// Every change to the plan goes through here.
+// Every change to the plan goes through here, so that it can be undone.
 fn App.adopt(edit self, take plan: Plan) {
+  if plan == @plan { return }
+  @history.push(Frozen.of(@plan))
+  @show(plan)
+}
+
+fn App.show(edit self, take plan: Plan) {
+  @selected_row = min(@selected_row, max(plan.outline.lines.size - 1, 0))
+  @selected_bloc = min(@selected_bloc, max(plan.blocs.size - 1, 0))
   @report = Frozen.of(report(plan))
   @plan = plan
+}
+
+pub fn App.undo(edit self) {
+  earlier = @history.pop() else return @notice.add("There's nothing to undo.")
+  selected = @plan.outline.lines.get(@selected_row)?.version
+  @show(earlier.value)
+  if selected is some(version) {
+    @selected_row = @plan.outline.row_of(version) else @selected_row
+  }
 }
 
 fn App.select(edit self, version: Version) {
@@ -85,7 +105,6 @@ pub fn App.submit_title(edit self) {
 pub fn App.remove_version(edit self) {
   var plan = copy @plan
   plan.remove_version(@selected_row)
-  @selected_row = min(@selected_row, max(plan.outline.lines.size - 1, 0))
   @adopt(plan)
 }
 
@@ -103,6 +122,21 @@ pub fn App.move_version(edit self, move: Move) {
 
   @adopt(plan)
   @select(version)
+}
+
+// Shows how a chair could arrange the votes for the selected version to win.
+pub fn App.make_winner(edit self) {
+  version = @selected_version()
+  if play(@plan.outline, @plan.blocs)?.winner == version {
+    return @notice.add("{version} already wins in this order.")
+  }
+
+  var plan = copy @plan
+  if not plan.arrange_for(version) { return @notice.add("{version} can't win in any order.") }
+
+  @adopt(plan)
+  @select(version)
+  @notice = "{version} wins in this order. Press u to go back to yours."
 }
 
 pub fn App.load_example(edit self) { @adopt(Plan.example()) }
@@ -155,7 +189,6 @@ pub fn App.submit_bloc(edit self) {
 pub fn App.remove_bloc(edit self) {
   var plan = copy @plan
   plan.blocs.remove(@selected_bloc)
-  @selected_bloc = min(@selected_bloc, max(plan.blocs.size - 1, 0))
   @adopt(plan)
 }
 

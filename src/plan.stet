@@ -1,4 +1,5 @@
 // All that the chair has entered: the versions, their outline and the blocs.
+import ./orders { winning_order }
 import ./outline { Move, Outline }
 import ./ranking { Ranking }
 import ./version { Version }
@@ -45,6 +46,12 @@ pub fn Plan.remove_version(edit self, row: Size) {
 }
 
 pub fn Plan.move(edit self, row: Size, move: Move) -> Bool { @outline.move(row, move) }
+
+// Rearranges the outline so that this version wins. Returns false if no outline would do.
+pub fn Plan.arrange_for(edit self, favorite: Version) -> Bool {
+  @outline = winning_order(@outline.versions(), favorite, @blocs) else return false
+  true
+}
 
 // A board whose result depends on the order, for a first look at the program.
 pub fn Plan.example() -> Plan {

@@ -78,6 +78,7 @@ fn outline_keys(edit app: App) {
   if ui.is_pressed(:char(']'), help: "later") { app.move_version(:later) }
   if ui.is_pressed(:right, help: "nest") { app.move_version(:nest) }
   if ui.is_pressed(:left, help: "unnest") { app.move_version(:unnest) }
+  if ui.is_pressed(:char('w'), help: "make it win") { app.make_winner() }
   if ui.is_pressed(:char('d'), help: "delete") or ui.is_pressed(:delete) { app.remove_version() }
 }
 
@@ -128,6 +129,7 @@ fn report_panel(app: App) {
 fn shortcuts(edit app: App) {
   if ui.is_pressed(:char('m'), help: "add motion") { app.ask_for_title(:motion) }
   if ui.is_pressed(:char('b'), help: "add bloc") { app.bloc_form = BlocForm {} }
+  if ui.is_pressed(:char('u'), help: "undo") { app.undo() }
   is_blank = app.plan.outline.lines.is_empty() and app.plan.blocs.is_empty()
   if is_blank and ui.is_pressed(:char('x'), help: "example") { app.load_example() }
   if ui.is_pressed(:char('q'), help: "print and quit") { ui.quit() }

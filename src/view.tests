@@ -1,5 +1,6 @@
 // A Session runs the view with no terminal.
 import ./helpers { written }
+import ./plan { Plan }
 
 const up = "\x1b[A"
 const down = "\x1b[B"
@@ -114,6 +115,28 @@ test "a new version comes last for the blocs that are there, and the chair is to
   trial = after("x\tmLate\r")
   expect trial.screen.contains("Every bloc puts F last") and trial.screen.contains("A > rest")
   expect trial.session.focused_name() == "outline"
+}
+
+test "w arranges for each version of the example to win, and u goes back" {
+  row = each(0..4)
+  version = Plan.example().outline.lines[row].version
+  keys = "x{down.repeat(row)}w"
+  expect after(keys).screen.contains("{version} ({Plan.example().title(version)}) wins.")
+  expect after("{keys}u").app.plan == Plan.example()
+  expect after("{keys}u").app.selected_version() == version
+}
+
+test "w leaves the outline alone if the version already wins, or never can" {
+  winner = after("x{down.repeat(4)}w")
+  expect winner.screen.contains("E already wins") and winner.outline() == "A B .C D .E"
+  loser = after("xmLate\rw")
+  expect loser.screen.contains("F can't win in any order.") and loser.outline() == "A B .C D .E F"
+}
+
+test "u undoes one change at a time, and brings back a version's place in the rankings" {
+  expect after("xd\td uuu").app.plan == Plan.example()
+  expect after("xe\ru").app.plan == Plan.new()
+  expect after("xuu").screen.contains("There's nothing to undo.")
 }
 
 test "a screen of any size can be drawn" (columns: u8, rows: u8) {
