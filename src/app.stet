@@ -24,6 +24,8 @@ pub table BlocField | label: Str {
 
 pub data FieldError { field: BlocField, message: Text }
 
+pub type Dialog = title(TitleForm) | bloc(BlocForm) | help | quit
+
 pub type App {
   pub readonly plan: Plan,
   // The view runs several times for each key, so the report is only worked out after a change.
@@ -32,8 +34,7 @@ pub type App {
   history: List<Frozen<Plan>> = [],
   pub selected_row: Size = 0,
   pub selected_bloc: Size = 0,
-  pub title_form: TitleForm? = none,
-  pub bloc_form: BlocForm? = none,
+  pub dialog: Dialog? = none,
   // Says why the last key did nothing, or what else it did.
   pub notice: Text = "",
 }
@@ -75,11 +76,11 @@ pub fn App.selected_version(self) -> Version { @plan.outline.lines[@selected_row
 
 pub fn App.ask_for_title(edit self, purpose: Purpose) {
   title = if purpose is :rename(row) { @plan.title(@plan.outline.lines[row].version) } else { "" }
-  @title_form = TitleForm { purpose, title }
+  @dialog = :title(TitleForm { purpose, title })
 }
 
 pub fn App.submit_title(edit self) {
-  form = @title_form else panic("the form isn't open")
+  some(:title(form)) = @dialog else panic("the form isn't open")
   title = unicode.trim(form.title)
   if title.is_empty() { return @notice.add("Type a title first.") }
 
@@ -94,7 +95,7 @@ pub fn App.submit_title(edit self) {
   }
 
   is_new = form.purpose is not :rename(_)
-  @title_form = none
+  @dialog = none
   @adopt(plan)
   @select(version)
   if is_new and not @plan.blocs.is_empty() {
@@ -143,12 +144,12 @@ pub fn App.load_example(edit self) { @adopt(Plan.example()) }
 
 pub fn App.edit_bloc(edit self) {
   bloc = @plan.blocs[@selected_bloc]
-  @bloc_form = BlocForm {
+  @dialog = :bloc(BlocForm {
     row: @selected_bloc,
     name: bloc.name,
     members: "{bloc.members}",
     ranking: "{bloc.ranking}",
-  }
+  })
 }
 
 fn BlocForm.to_bloc(self, versions: [Version]) -> Bloc {
@@ -172,7 +173,7 @@ fn bad_members() -> FieldError {
 
 // Fails with the first field that's wrong, and leaves the form open.
 pub fn App.submit_bloc(edit self) {
-  form = @bloc_form else panic("the form isn't open")
+  some(:bloc(form)) = @dialog else panic("the form isn't open")
   bloc = form.to_bloc(@plan.outline.versions())
   var plan = copy @plan
   if form.row is some(row) {
@@ -182,7 +183,7 @@ pub fn App.submit_bloc(edit self) {
     plan.blocs.push(bloc)
   }
 
-  @bloc_form = none
+  @dialog = none
   @adopt(plan)
 }
 

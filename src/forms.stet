@@ -6,22 +6,22 @@ import ./report { named }
 const width = ui.Length.fixed(64)
 
 pub fn title_dialog(edit app: App) {
-  purpose = app.title_form?.purpose else panic("the form isn't open")
-  heading = match purpose {
+  some(:title(opened)) = app.dialog else panic("the form isn't open")
+  heading = match opened.purpose {
     :motion => "New motion"
     :amend(row) => "New amendment to {named(app.plan, app.plan.outline.lines[row].version)}"
     :rename(row) => "Rename {app.plan.outline.lines[row].version}"
   }
 
   ui.dialog("title", heading, width: width, () => {
-    edit form = app.title_form else return
+    some(:title(form)) = edit app.dialog else return
     if field("Title", edit form.title, "a few words for this version") {
       app.submit_title()
-      if app.title_form is none { ui.focus("outline") }
+      if app.dialog is none { ui.focus("outline") }
     }
 
     footer(app.notice, "Enter accepts, and Esc cancels.")
-    if ui.is_pressed(:escape) { app.title_form = none }
+    if ui.is_pressed(:escape) { app.dialog = none }
   })
 }
 
@@ -30,9 +30,10 @@ const ranking_hint = """
   """
 
 pub fn bloc_dialog(edit app: App) {
-  heading = if app.bloc_form?.row is none { "New bloc" } else { "Edit the bloc" }
+  some(:bloc(opened)) = app.dialog else panic("the form isn't open")
+  heading = if opened.row is none { "New bloc" } else { "Edit the bloc" }
   ui.dialog("bloc", heading, width: width, () => {
-    edit form = app.bloc_form else return
+    some(:bloc(form)) = edit app.dialog else return
     if field(BlocField.bloc_name.label, edit form.name, "who they are") {
       ui.focus(BlocField.members.label)
     }
@@ -50,7 +51,7 @@ pub fn bloc_dialog(edit app: App) {
     // The dialog may cover the outline.
     ui.separator()
     for version in app.plan.outline.versions() { ui.label("{version}  {app.plan.title(version)}") }
-    if ui.is_pressed(:escape) { app.bloc_form = none }
+    if ui.is_pressed(:escape) { app.dialog = none }
   })
 }
 

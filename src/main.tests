@@ -17,7 +17,7 @@ test "quitting puts the terminal back, and prints the report" {
   // If the q were lost, the program would rightly keep running.
   run_as_written()
   Stdin.after(1s, "x")
-  Stdin.after(2s, "q")
+  Stdin.after(2s, "qy")
   expect main() == 0 and Terminal.mode is :normal
   expect has_printed_example()
 }

@@ -3,6 +3,7 @@ import extra/term_ui as ui
 import extra/tui { Run, Style }
 import ./app { App, BlocForm }
 import ./forms
+import ./help
 import ./report { Tone, preferences }
 
 // A longer name is cut short in the list, to leave room for the ranking.
@@ -46,9 +47,14 @@ pub fn show(edit app: App) {
   })
 
   shortcuts(edit app)
-  status_line(app)
-  if app.title_form is not none { forms.title_dialog(edit app) }
-  if app.bloc_form is not none { forms.bloc_dialog(edit app) }
+  status_lines(app)
+  match app.dialog {
+    none => {}
+    some(:title(_)) => forms.title_dialog(edit app)
+    some(:bloc(_)) => forms.bloc_dialog(edit app)
+    some(:help) => help.dialog(edit app)
+    some(:quit) => quit_dialog(edit app)
+  }
 }
 
 fn outline_panel(edit app: App) {
@@ -69,17 +75,17 @@ fn outline_panel(edit app: App) {
 }
 
 fn outline_keys(edit app: App) {
-  if ui.is_pressed(:char('a'), help: "amend") { app.ask_for_title(:amend(app.selected_row)) }
-  if ui.is_pressed(:char('e'), help: "edit") or ui.is_pressed(:enter) {
+  if ui.is_pressed(:char('a')) { app.ask_for_title(:amend(app.selected_row)) }
+  if ui.is_pressed(:char('e')) or ui.is_pressed(:enter) {
     app.ask_for_title(:rename(app.selected_row))
   }
 
-  if ui.is_pressed(:char('['), help: "earlier") { app.move_version(:earlier) }
-  if ui.is_pressed(:char(']'), help: "later") { app.move_version(:later) }
-  if ui.is_pressed(:right, help: "nest") { app.move_version(:nest) }
-  if ui.is_pressed(:left, help: "unnest") { app.move_version(:unnest) }
-  if ui.is_pressed(:char('w'), help: "make it win") { app.make_winner() }
-  if ui.is_pressed(:char('d'), help: "delete") or ui.is_pressed(:delete) { app.remove_version() }
+  if ui.is_pressed(:char('[')) { app.move_version(:earlier) }
+  if ui.is_pressed(:char(']')) { app.move_version(:later) }
+  if ui.is_pressed(:right) { app.move_version(:nest) }
+  if ui.is_pressed(:left) { app.move_version(:unnest) }
+  if ui.is_pressed(:char('w')) { app.make_winner() }
+  if ui.is_pressed(:char('d')) or ui.is_pressed(:delete) { app.remove_version() }
 }
 
 fn bloc_panel(edit app: App) {
@@ -103,11 +109,11 @@ fn bloc_panel(edit app: App) {
 }
 
 fn bloc_keys(edit app: App) {
-  if ui.is_pressed(:char('e'), help: "edit") or ui.is_pressed(:enter) { app.edit_bloc() }
-  if ui.is_pressed(:char('+'), help: "more") { app.resize_bloc(1) }
-  if ui.is_pressed(:char('-'), help: "fewer") { app.resize_bloc(-1) }
-  if ui.is_pressed(:char(' '), help: "absent") { app.toggle_presence() }
-  if ui.is_pressed(:char('d'), help: "delete") or ui.is_pressed(:delete) { app.remove_bloc() }
+  if ui.is_pressed(:char('e')) or ui.is_pressed(:enter) { app.edit_bloc() }
+  if ui.is_pressed(:char('+')) { app.resize_bloc(1) }
+  if ui.is_pressed(:char('-')) { app.resize_bloc(-1) }
+  if ui.is_pressed(:char(' ')) { app.toggle_presence() }
+  if ui.is_pressed(:char('d')) or ui.is_pressed(:delete) { app.remove_bloc() }
 }
 
 fn report_panel(app: App) {
@@ -127,17 +133,42 @@ fn report_panel(app: App) {
 
 // These work in every panel.
 fn shortcuts(edit app: App) {
-  if ui.is_pressed(:char('m'), help: "add motion") { app.ask_for_title(:motion) }
-  if ui.is_pressed(:char('b'), help: "add bloc") { app.bloc_form = BlocForm {} }
-  if ui.is_pressed(:char('u'), help: "undo") { app.undo() }
+  if ui.is_pressed(:char('m')) { app.ask_for_title(:motion) }
+  if ui.is_pressed(:char('b')) { app.dialog = :bloc(BlocForm {}) }
+  if ui.is_pressed(:char('u')) { app.undo() }
   is_blank = app.plan.outline.lines.is_empty() and app.plan.blocs.is_empty()
-  if is_blank and ui.is_pressed(:char('x'), help: "example") { app.load_example() }
-  if ui.is_pressed(:char('q'), help: "print and quit") { ui.quit() }
+  if is_blank and ui.is_pressed(:char('x')) { app.load_example() }
+  if ui.is_pressed(:char('?')) { app.dialog = :help }
+  if ui.is_pressed(:char('q')) {
+    if is_blank { ui.quit() } else { app.dialog = :quit }
+  }
 }
 
-fn status_line(app: App) {
-  // A form shows its own notices.
-  has_form = app.title_form is not none or app.bloc_form is not none
-  if app.notice.is_empty() or has_form { return ui.key_help() }
-  ui.text(app.notice, style: style_of(:warning))
+fn status_lines(app: App) {
+  // A dialog has its own keys, and shows its own notices.
+  if app.dialog is not none {
+    return ui.column(height: :fixed(2), () => {})
+  }
+
+  if not app.notice.is_empty() {
+    ui.label(app.notice, style: style_of(:warning))
+  } else if ui.has_focus("outline") and not app.plan.outline.lines.is_empty() {
+    help.key_row(:outline)
+  } else if ui.has_focus("blocs") and not app.plan.blocs.is_empty() {
+    help.key_row(:blocs)
+  } else if ui.has_focus("report") {
+    help.key_row(:report)
+  } else {
+    ui.label("")
+  }
+
+  help.key_row(:anywhere)
+}
+
+fn quit_dialog(edit app: App) {
+  ui.dialog("quit", "Print the report and quit?", () => {
+    ui.text("What you've entered isn't kept for next time. Press y to quit, or Esc to go back.")
+    if ui.is_pressed(:char('y')) { ui.quit() }
+    if ui.is_pressed(:char('n')) or ui.is_pressed(:escape) { app.dialog = none }
+  })
 }

@@ -139,6 +139,72 @@ test "u undoes one change at a time, and brings back a version's place in the ra
   expect after("xuu").screen.contains("There's nothing to undo.")
 }
 
+test "the keys of the focused panel are listed, and fit in 80 columns" {
+  expect after("x").screen.contains("d delete") and after("x").screen.contains("q quit")
+  expect after("x").screen.contains("a amend") and not after("x").screen.contains("absent")
+  expect after("x\t").screen.contains("Space absent")
+  expect after("x\t\t").screen.contains("PgDn scroll")
+}
+
+test "the report scrolls to its end" {
+  expect after("x\t\t\x1b[F").screen.contains("E beats D by 6 to 4")
+}
+
+test "? explains the keys, which do nothing until it's closed" {
+  trial = after("x?d")
+  expect trial.screen.contains("A tie keeps") and trial.app.plan == Plan.example()
+  expect after("x?{escape}d").outline() == "B .C D .E"
+}
+
+test "q asks first if there's work to lose" {
+  expect after(each("q", "xqy")).session.has_quit()
+  expect not after(each("xq", "xqny", "xq{escape}y")).session.has_quit()
+}
+
+// A view that panics fails the test.
+test "whatever is pressed, the plan stays whole and can be undone" (choices: List<u8>) {
+  keys = [
+    "mNew\r",
+    "aNew\r",
+    "bSome\r2\rb a=c\r",
+    "bFew\r1\ra\r",
+    "e",
+    "\r",
+    escape,
+    "\t",
+    "d",
+    "u",
+    "w",
+    "[",
+    "]",
+    up,
+    down,
+    left,
+    right,
+    " ",
+    "+",
+    "-",
+    "x",
+    "?",
+    "q",
+    "m",
+    "b",
+  ]
+  var trial = after(each("", "x"))
+  for choice in choices.first_items(40) {
+    trial.session.send_keys(keys[Int(choice) % keys.size], uses_alt: false)
+    trial.render()
+    plan = trial.app.plan
+    expect plan.blocs.all(
+      bloc => bloc.ranking.places.keys().all(version => plan.outline.row_of(version) is not none)
+    )
+  }
+
+  trial.session.send_keys(escape + "u".repeat(100), uses_alt: false)
+  trial.render()
+  expect trial.app.plan == Plan.new()
+}
+
 test "a screen of any size can be drawn" (columns: u8, rows: u8) {
-  _ = after(each("", "x", "xa", "xb"), (Int(columns), Int(rows)))
+  _ = after(each("", "x", "xa", "xb", "x?", "xq"), (Int(columns), Int(rows)))
 }

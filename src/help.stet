@@ -1,0 +1,64 @@
+// Tells the chair which keys there are.
+import extra/term_ui as ui
+import extra/tui { Run, Style }
+import ./app { App }
+
+pub table Scope | title: Str {
+  outline       | "In the outline"
+  blocs         | "In the blocs"
+  report        | "In the report"
+  anywhere      | "Anywhere"
+}
+
+table Hint    | scope: Scope | keys: Str       | word: Str        | meaning: Str {
+  amend       | :outline     | "a"             | "amend"          | "Add an amendment to the selected line"
+  rename      | :outline     | "e"             | "edit"           | "Change its title"
+  reorder     | :outline     | "[ ]"           | "earlier, later" | "Move it past a rival, with its amendments"
+  nest        | :outline     | "→ ←"           | "nest, unnest"   | "Make it amend the rival above, or move it out"
+  win         | :outline     | "w"             | "make win"       | "Rearrange the outline so that it wins, if it can"
+  delete      | :outline     | "d"             | "delete"         | "Delete it, but keep its amendments"
+  edit_bloc   | :blocs       | "e"             | "edit"           | "Change the selected bloc"
+  resize      | :blocs       | "+ -"           | "members"        | "Add or remove one member"
+  absent      | :blocs       | "Space"         | "absent"         | "Mark it absent, or present again"
+  delete_bloc | :blocs       | "d"             | "delete"         | "Delete it"
+  scroll      | :report      | "↑ ↓ PgUp PgDn" | "scroll"         | "Scroll"
+  motion      | :anywhere    | "m"             | "add motion"     | "Add a motion at the end of the outline"
+  bloc        | :anywhere    | "b"             | "add bloc"       | "Add a bloc of voters"
+  panel       | :anywhere    | "Tab"           | "next panel"     | "Go to the next panel"
+  undo        | :anywhere    | "u"             | "undo"           | "Undo the last change"
+  help        | :anywhere    | "?"             | "help"           | "Show this page"
+  quit        | :anywhere    | "q"             | "quit"           | "Print the report and quit"
+}
+
+const key_style = Style { color: :cyan, bold: true }
+
+const procedure = """
+  The first motion is the standing text. Lines are put from the top down, each after its own amendments are settled. A tie keeps the standing text.
+  """
+
+pub fn key_row(scope: Scope) {
+  var runs = List<Run>()
+  for hint in Hint.all.filter(hint => hint.scope == scope) {
+    runs.push(Run { text: " {hint.keys}", style: key_style })
+    runs.push(Run { text: " {hint.word} ", style: ui.theme().muted })
+  }
+
+  ui.styled_text(runs, wraps: false)
+}
+
+pub fn dialog(edit app: App) {
+  ui.dialog("help", "Help (Esc closes)", width: :fixed(72), () => {
+    ui.text(procedure)
+    for scope in [Scope.outline, Scope.blocs, Scope.anywhere] {
+      ui.label(scope.title, style: Style { bold: true, underline: true })
+      for hint in Hint.all.filter(hint => hint.scope == scope) {
+        ui.row(() => {
+          ui.label("  {hint.keys}", style: key_style, width: :fixed(9))
+          ui.text(hint.meaning, width: :fill)
+        })
+      }
+    }
+
+    if ui.is_pressed(:escape) or ui.is_pressed(:char('?')) { app.dialog = none }
+  })
+}
