@@ -33,7 +33,7 @@ table Hint    | scope: Scope | keys: Str       | word: Str        | meaning: Str
 const key_style = Style { color: :cyan, bold: true }
 
 const procedure = """
-  The first motion is the standing text. Lines are put from the top down, each after its own amendments are settled. A tie keeps the standing text.
+  The first motion is the standing text. Lines are put from the top down, each after its own amendments are settled. A tie keeps the standing text. Select a line or a bloc with ↑ and ↓.
   """
 
 pub fn key_row(scope: Scope) {

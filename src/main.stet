@@ -43,8 +43,10 @@ fn main() -> u8 {
   }
 
   // The report is the only record of her work, so it's printed however the screen ended.
-  as_cleanup(() => io.write_stdout(report.printed(app.plan))) catch e {
-    return io.report(1, "amendments: can't print the report: {e}")
+  text = report.printed(app.plan)
+  as_cleanup(() => io.write_stdout(text)) catch e {
+    io.print_error(text)
+    return io.report(1, "amendments: can't write the report, so it's shown above: {e}")
   }
 
   match ending {

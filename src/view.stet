@@ -15,7 +15,7 @@ const letter_style = Style { color: :cyan, bold: true }
 const welcome = """
   Would the order of voting decide the result?
 
-  Press m to add each motion, and a to add an amendment to the selected line. Then press b to add each bloc of voters. The votes are played out here after every change.
+  Press m to add each motion, beginning with the standing text, and a to add an amendment to the selected line. Then press b to add each bloc of voters. The votes are played out here after every change.
 
   To look around first, press x for an example.
   """

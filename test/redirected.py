@@ -1,0 +1,78 @@
+#!/usr/bin/env python3
+"""Types into the built program, $PROGRAM, while its report is going to a file."""
+import fcntl
+import os
+import pty
+import random
+import re
+import struct
+import subprocess
+import termios
+import threading
+
+VERSIONS, BLOCS = 60, 40
+
+
+def run(keys, path):
+    """Returns the exit code, and all that the terminal was sent."""
+    keyboard, terminal = pty.openpty()
+    fcntl.ioctl(terminal, termios.TIOCSWINSZ, struct.pack("4H", 24, 80, 0, 0))
+    with open(path, "w") as output:
+        program = subprocess.Popen(
+            [os.environ["PROGRAM"]], stdin=terminal, stdout=output, stderr=terminal,
+            start_new_session=True, preexec_fn=lambda: fcntl.ioctl(0, termios.TIOCSCTTY, 0))
+    os.close(terminal)
+
+    screen = b""
+    while b"Outline" not in screen:
+        screen += os.read(keyboard, 4096)
+
+    def type_keys():
+        with open(keyboard, "wb", closefd=False) as typist:
+            typist.write(keys.encode())
+
+    threading.Thread(target=type_keys, daemon=True).start()
+    try:
+        while chunk := os.read(keyboard, 65536):
+            screen += chunk
+    except OSError:
+        pass  # On Linux, this is how a read says that the program has closed the terminal.
+    return program.wait(), screen.decode()
+
+
+def check_large_board():
+    """Enters far more than a board would, and counts the votes again from the rankings."""
+    alphabet = "ABCDEFGHIJKLMNOPQRSTUVWXYZ"
+    letters = (list(alphabet) + [a + b for a in alphabet for b in alphabet])[:VERSIONS]
+    rng = random.Random(1)
+    blocs = [(rng.randint(1, 9), rng.sample(letters, VERSIONS)) for _ in range(BLOCS)]
+
+    def support(one, other):
+        return sum(size for size, order in blocs if order.index(one) < order.index(other))
+
+    keys = "m" + "".join(f"Text\r{rng.choice('ma')}" for _ in letters[1:]) + "Text\r"
+    keys += "".join(f"bBloc\r{size}\r{' '.join(order)}\r" for size, order in blocs)
+    code, _ = run(keys + "qy", "report.txt")
+    with open("report.txt") as file:
+        report = file.read()
+    assert code == 0 and "\x1b" not in report
+
+    votes = re.findall(r"Replace (\w+) \(Text\) with (\w+) \(Text\)\?\n +(\d+) for, (\d+) ag", report)
+    assert len(votes) == VERSIONS - 1
+    for standing, proposed, in_favor, against in votes:
+        assert (int(in_favor), int(against)) == (support(proposed, standing), support(standing, proposed))
+
+    winner = re.search(r"(\w+) \(Text\) wins\.", report)[1]
+    stronger = [rival for rival in letters if support(rival, winner) > support(winner, rival)]
+    assert stronger and re.findall(r"(\w+) \(Text\) would beat", report) == stronger
+
+
+def check_full_disk():
+    code, screen = run("xqy", "/dev/full")
+    assert code == 1 and "can't write the report" in screen
+    assert "Maintainers (5 members): B > C > D = E > A" in screen
+
+
+check_large_board()
+if os.path.exists("/dev/full"):
+    check_full_disk()
