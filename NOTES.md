@@ -16,3 +16,21 @@
 4. Every version gets its vote. Nesting and ordering never lose a version or list one twice.
 5. I'm told that the order decides the result when it does, and only then.
 6. If the majorities go round in a circle I'm told so, and every circle that I'm shown is real.
+
+## Other rules
+- A version keeps its letter when it moves. A new one gets the first free letter, and every bloc puts
+  it last until its ranking is edited.
+- A line moves with its amendments, and only past its rivals. Unnesting puts it after all the other
+  amendments to the text that it amended. Deleting a line moves its amendments out by one level.
+- An absent bloc isn't taking part, so it doesn't count as abstaining.
+- A bloc has at least one member, and at most what a 64-bit integer holds. A title or a bloc's name
+  can't be blank, but two may be the same.
+- In a ranking, case doesn't matter, and a space or a comma can stand for `>`. An empty ranking
+  abstains on every vote.
+- A tie at the top counts as the order deciding the result, since whichever text stands would win.
+- Only outright majorities make a circle. There can be very many circles, so the report lists enough
+  of them to show each circular majority at least once.
+- `w` may move the first motion too, and may nest to any depth.
+- `x` loads the example only when nothing has been entered.
+- `q` asks first, unless nothing has been entered. The report is also printed after Ctrl-C (exit code
+  130) or a signal. If it can't be written, it goes to standard error and the exit code is 1.
