@@ -44,11 +44,6 @@ pub proof fn dominates_part(blocs: [Bloc], lines: [Line], some_lines: [Line]) {
   claim every group: Set<Version> {
     if is_dominant(blocs, lines, group) { is_dominant(blocs, some_lines, group) }
   }
-
-  prove every line in some_lines { times_listed(some_lines, line.version) > 0 }
-  prove every line in some_lines {
-    any other in lines { other.version == line.version }
-  }
 }
 
 // Rivals are taken from the top down. The amendments to each are settled first, and whatever

@@ -28,7 +28,6 @@ pub proof fn no_order_elects_another(outline: Outline, other: Outline, blocs: [B
   }
 
   dominates_part(blocs, outline.lines, other.lines)
-  prove if play(outline, blocs) is some(first) { times_listed(other.lines, first.winner) > 0 }
 }
 
 // Returns an outline of these versions under which `favorite` wins, if there is one. It's the
