@@ -38,14 +38,14 @@ abstains between equals. Nothing is kept between runs.
 - Every version that would beat the winner head to head is found, with the right count, and no other.
 - No outline of the same versions elects one that's missing from the list of those that could win.
   A version that beats every other wins under any outline.
-- Nesting and reordering never lose a version or list one twice, and a deleted version leaves every
+- Moving a line never loses a version or lists one twice, and a deleted version leaves every
   ranking.
 - The report that the screen draws from is always the one for the current outline and blocs.
 
 ## What's only tested
 - Which two versions meet in each vote, and which of them is standing, against a slow model.
 - That each version that's said to be able to win really can, against every outline of four versions,
-  and that `w` finds it an outline.
+  and that `w` finds it an outline with all the versions.
 - That the circles are real and show every circular majority, against a slow model.
 - Reading rankings, putting the findings into words, the screen, the keys, undo and printing.
 
