@@ -2,7 +2,7 @@
 import ./outline { Move, Outline }
 import ./ranking { Ranking }
 import ./version { Version }
-import ./voting { Bloc, Members }
+import ./voting { Bloc, Members, Tally }
 
 pub const a = Version { number: 0 }
 pub const b = Version { number: 1 }
@@ -62,6 +62,29 @@ pub fn blocs_of(samples: [SampleBloc]) -> List<Bloc> {
     ranking: ranking_of(sample.places),
     is_present: not sample.is_absent,
   })
+}
+
+// Random blocs seldom make a circle by themselves. These put A over B, B over C and C over A.
+pub const divided_samples: List<SampleBloc> = [
+  SampleBloc { members: 3, places: [0, 1, 2, none, none], is_absent: false },
+  SampleBloc { members: 3, places: [2, 0, 1, none, none], is_absent: false },
+  SampleBloc { members: 2, places: [1, 2, 0, none, none], is_absent: false },
+]
+
+// A slow model of a vote, in which each member votes alone.
+pub fn model_tally(samples: [SampleBloc], proposed: Version, standing: Version) -> Tally {
+  var tally = Tally {}
+  for sample in samples.filter(sample => not sample.is_absent) {
+    new_place = sample.places[proposed.number] else 99
+    old_place = sample.places[standing.number] else 99
+    for _ in 0..sample.members {
+      if new_place < old_place { tally.in_favor += 1 }
+      if new_place > old_place { tally.against += 1 }
+      if new_place == old_place { tally.abstaining += 1 }
+    }
+  }
+
+  tally
 }
 
 // Returns some outline of the five versions from A to E.

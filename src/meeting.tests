@@ -1,5 +1,5 @@
 import ./helpers { SampleBloc, a, b, bloc, blocs_of, c, divided_board, first_versions }
-import ./helpers { outline_after, outline_of }
+import ./helpers { model_tally, outline_after, outline_of }
 import ./outline { Move }
 
 fn played(text: Str, blocs: [Bloc]) -> Meeting {
@@ -40,31 +40,17 @@ test "the winner is compared with every rival, including one that it never met" 
   expect votes[1].tally == Tally { in_favor: 7, against: 2 }
 }
 
-// A slow model, in which each member votes alone and the outline is read as a tree.
-fn model_vote(samples: [SampleBloc], proposed: Version, standing: Version) -> Vote {
-  var tally = Tally {}
-  for sample in samples.filter(sample => not sample.is_absent) {
-    new_place = sample.places[proposed.number] else 99
-    old_place = sample.places[standing.number] else 99
-    for _ in 0..sample.members {
-      if new_place < old_place { tally.in_favor += 1 }
-      if new_place > old_place { tally.against += 1 }
-      if new_place == old_place { tally.abstaining += 1 }
-    }
-  }
-
-  Vote { proposed, standing, tally }
-}
-
-// Returns what survives of the first line, after the rest have been put against it.
+// A slow model, which reads the outline as a tree. Returns what survives of the first line, after
+// the rest have been put against it.
 fn model_survivor(lines: [Line], samples: [SampleBloc], edit votes: List<Vote>) -> Version {
   var standing = lines[0].version, start = 1
   while start < lines.size {
     var end = start + 1
     while end < lines.size and lines[end].depth > lines[start].depth { end += 1 }
-    vote = model_vote(samples, model_survivor(lines[start..end], samples, edit votes), standing)
-    if vote.tally.in_favor > vote.tally.against { standing = vote.proposed }
-    votes.push(vote)
+    proposed = model_survivor(lines[start..end], samples, edit votes)
+    tally = model_tally(samples, proposed, standing)
+    votes.push(Vote { proposed, standing, tally })
+    if tally.in_favor > tally.against { standing = proposed }
     start = end
   }
 

@@ -1,6 +1,7 @@
 // A Session runs the view with no terminal.
-import ./helpers { written }
+import ./helpers { SampleBloc, divided_samples, first_versions, model_tally, ranking_of, written }
 import ./plan { Plan }
+import ./version { Version }
 
 const up = "\x1b[A"
 const down = "\x1b[B"
@@ -17,6 +18,13 @@ fn Trial.render(edit self) {
 }
 
 fn Trial.outline(self) -> Text { written(@app.plan.outline) }
+
+// Returns the words that show in the report's panel, however they're wrapped.
+fn Trial.report_words(self) -> Text {
+  (_, some(below_title)) = @screen.cut_text("╭ Report") else panic("the report isn't showing")
+  rows = below_title.lines().filter(row => row.starts_with("│")).join(" ")
+  rows.replace("│", " ").replace("┃", " ").words().list().join(" ")
+}
 
 fn after(keys: Str, size: (Int, Int) = (80, 24)) -> Trial {
   var trial = Trial { app: App.new(), session: ui.Session.new(size) }
@@ -148,6 +156,64 @@ test "the keys of the focused panel are listed, and fit in 80 columns" {
 
 test "the report scrolls to its end" {
   expect after("x\t\t\x1b[F").screen.contains("E beats D by 6 to 4")
+}
+
+test "the screen says who could win, and who would beat the winner by how much" {
+  shown = after("x", (each(36, 80, 200), 24)).report_words()
+  expect shown.starts_with(
+    "Result E (Security work only) wins. "
+      + "The order of voting decides the result: A, B, C, D or E could win. "
+      + "B (Pay maintainers) would beat E head to head: 9 for, 6 against, 0 abstaining. "
+      + "C (Cap each grant) would beat E head to head: 9 for, 6 against, 0 abstaining. "
+      + "Some majorities are circular, as listed below."
+  )
+}
+
+test "the warnings leave the screen when the board agrees, and come back with undo" {
+  agreed = "xbAll\r99\rc\r"
+  shown = after(agreed).report_words()
+  expect shown.contains("The order of voting doesn't matter: C beats every rival.")
+  expect not shown.contains("would beat") and not shown.contains("could win")
+  expect after("{agreed}u").report_words() == after("x").report_words()
+}
+
+// Returns whether a chain of wins and ties leads from this version to each of the others.
+fn model_could_win(samples: [SampleBloc], version: Version) -> Bool {
+  var reached = Set.of([version])
+  for _ in 0..5 {
+    for rival in first_versions(5) {
+      tallies = reached.map(member => model_tally(samples, member, rival))
+      if tallies.any(tally => tally.in_favor >= tally.against) { reached.add(rival) }
+    }
+  }
+
+  reached.size == 5
+}
+
+fn keys_for(sample: SampleBloc) -> Text {
+  "bBloc\r{sample.members}\r{ranking_of(sample.places)}\r{if sample.is_absent { " " } else { "" }}"
+}
+
+test "for any board that's typed in, the screen warns as a model does" (typed: [SampleBloc; 3]) {
+  samples = typed + if each(false, true) { divided_samples } else { [] }
+  shown = after("mx\rmx\rax\rmx\rax\r" + samples.map(keys_for).join("")).report_words()
+  winner = first_versions(5).first_where(version => shown.contains("{version} (x) wins."))
+    else panic("the screen shows no winner")
+
+  for rival in first_versions(5) {
+    tally = model_tally(samples, rival, winner)
+    counts = "{tally.in_favor} for, {tally.against} against, {tally.abstaining} abstaining"
+    if tally.in_favor > tally.against {
+      expect shown.contains("{rival} (x) would beat {winner} head to head: {counts}.")
+    } else {
+      expect not shown.contains("{rival} (x) would beat")
+    }
+  }
+
+  var letters = first_versions(5).filter(one => model_could_win(samples, one)).map(one => "{one}")
+  last = letters.pop() else panic("some version can win")
+  expect shown.contains("doesn't matter: {last} beats every rival.") == letters.is_empty()
+  expect shown.contains("result: {letters.join(", ")} or {last} could win.") != letters.is_empty()
 }
 
 test "? explains the keys, which do nothing until it's closed" {
