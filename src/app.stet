@@ -177,10 +177,10 @@ pub fn App.submit_bloc(edit self) {
   bloc = form.to_bloc(@plan.outline.versions())
   var plan = copy @plan
   if form.row is some(row) {
-    plan.blocs[row] = Bloc { ..bloc, is_present: plan.blocs[row].is_present }
+    plan.replace_bloc(row, Bloc { ..bloc, is_present: plan.blocs[row].is_present })
   } else {
     @selected_bloc = plan.blocs.size
-    plan.blocs.push(bloc)
+    plan.add_bloc(bloc)
   }
 
   @dialog = none
@@ -189,22 +189,23 @@ pub fn App.submit_bloc(edit self) {
 
 pub fn App.remove_bloc(edit self) {
   var plan = copy @plan
-  plan.blocs.remove(@selected_bloc)
+  plan.remove_bloc(@selected_bloc)
   @adopt(plan)
 }
 
 pub fn App.toggle_presence(edit self) {
   var plan = copy @plan
-  edit bloc = plan.blocs[@selected_bloc]
-  bloc.is_present = not bloc.is_present
+  bloc = @plan.blocs[@selected_bloc]
+  plan.replace_bloc(@selected_bloc, Bloc { ..bloc, is_present: not bloc.is_present })
   @adopt(plan)
 }
 
 pub fn App.resize_bloc(edit self, change: Int) {
-  var plan = copy @plan
-  edit bloc = plan.blocs[@selected_bloc]
+  bloc = @plan.blocs[@selected_bloc]
   total = bloc.members.checked_add(change) else return @notice.add(bad_members().message)
-  bloc.members = Members.of(total)
+  members = Members.of(total)
     else return @notice.add("A bloc needs a member. Press Space to mark it absent.")
+  var plan = copy @plan
+  plan.replace_bloc(@selected_bloc, Bloc { ..bloc, members })
   @adopt(plan)
 }

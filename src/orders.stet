@@ -33,6 +33,15 @@ pub proof fn no_order_elects_another(outline: Outline, other: Outline, blocs: [B
 // Returns an outline of these versions under which `favorite` wins, if there is one. It's the
 // first motion, and each of the others amends a text that it can't beat, so every vote fails.
 pub fn winning_order(versions: [Version], favorite: Version, blocs: [Bloc]) -> Outline? {
+  proved require versions.has(favorite)
+
+  // It has each of the versions once, and no other.
+  claim if result is some(order) {
+    every version: Version {
+      times_listed(order.lines, version) == Int(versions.has(version))
+    }
+  }
+
   var outline = Outline.new(), waiting = Deque<Version>()
   var unplaced = versions.filter(version => version != favorite)
   outline.add(favorite)  // allow(slow-guard): the outline is empty.
@@ -40,9 +49,20 @@ pub fn winning_order(versions: [Version], favorite: Version, blocs: [Bloc]) -> O
 
   // Going breadth first keeps the nesting shallow.
   while waiting.pop_front() is some(standing) {
+    invariant every version: Version {
+      versions.has(version) == (times_listed(outline.lines, version) > 0 or unplaced.has(version))
+    }
+
     row = outline.row_of(standing) else panic("a version is placed before it waits")
     var stronger = List<Version>()
-    for rival in unplaced {
+    for at, rival in unplaced {
+      invariant every version: Version {
+        versions.has(version)
+          == (times_listed(outline.lines, version) > 0
+            or stronger.has(version)
+            or unplaced[at..].has(version))
+      }
+
       if count_votes(blocs, rival, standing).is_carried() {
         stronger.push(rival)
       } else {

@@ -30,6 +30,8 @@ pub fn Outline.row_of(self, version: Version) -> Size? {
 
 // Returns the versions in the order of their letters.
 pub fn Outline.versions(self) -> List<Version> {
+  claim every version: Version { result.count_of(version) == times_listed(@lines, version) }
+
   @lines.map(line => line.version).sorted_by(version => version.number)
 }
 

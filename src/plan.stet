@@ -1,15 +1,24 @@
 // All that the chair has entered: the versions, their outline and the blocs.
 import ./orders { winning_order }
-import ./outline { Move, Outline }
+import ./outline { Move, Outline, times_listed }
 import ./ranking { Ranking }
 import ./version { Version }
 import ./voting { Bloc, Members }
 
 pub type Plan {
   pub readonly outline: Outline,
-  // There's one for each version in the outline.
   titles: Map<Version, Text>,
-  pub blocs: List<Bloc>,
+  pub readonly blocs: List<Bloc>,
+}
+  // Each version in the outline has a title, and no other has one.
+  claim every version: Version {
+    @titles.has(version) == (times_listed(@outline.lines, version) > 0)
+  }
+  // So a new version can't inherit the supporters of one that had its letter.
+  claim every bloc in @blocs { ranks_only_listed(bloc, @outline) }
+
+pub spec fn ranks_only_listed(bloc: Bloc, outline: Outline) -> Bool {
+  every version, _ in bloc.ranking.places { times_listed(outline.lines, version) > 0 }
 }
 
 pub fn Plan.new() -> Plan { Plan { outline: Outline.new(), titles: Map(), blocs: [] } }
@@ -20,6 +29,13 @@ pub fn Plan.title(self, version: Version) -> Str {
 
 // Adds a motion, or an amendment to the row `parent`, under the first letter that's free.
 pub fn Plan.add_version(edit self, title: Str, parent: Size? = none) -> Version {
+  claim times_listed((old @outline).lines, result) == 0 and @titles.get(result) == title
+  claim every other: Version {
+    other == result or @titles.get(other) == (old @titles).get(other)
+  }
+
+  claim identical(@blocs, old @blocs)
+
   var version = Version { number: 0 }
   while @titles.has(version) { version.number += 1 }
 
@@ -34,6 +50,11 @@ pub fn Plan.retitle(edit self, row: Size, title: Str) {
 }
 
 pub fn Plan.remove_version(edit self, row: Size) {
+  // No other version is lost.
+  claim every other: Version {
+    other == (old @outline).lines[row].version or @titles.get(other) == (old @titles).get(other)
+  }
+
   // The next version to get this letter mustn't inherit its supporters.
   claim every bloc in @blocs {
     not bloc.ranking.places.has((old @outline).lines[row].version)
@@ -45,13 +66,35 @@ pub fn Plan.remove_version(edit self, row: Size) {
   for edit bloc in @blocs { bloc.ranking.forget(version) }
 }
 
-pub fn Plan.move(edit self, row: Size, move: Move) -> Bool { @outline.move(row, move) }
+pub fn Plan.move(edit self, row: Size, move: Move) -> Bool {
+  claim identical(self, Plan { ..old self, outline: @outline })
+
+  @outline.move(row, move)
+}
 
 // Rearranges the outline so that this version wins. Returns false if no outline would do.
 pub fn Plan.arrange_for(edit self, favorite: Version) -> Bool {
+  proved require times_listed(@outline.lines, favorite) > 0
+
+  claim identical(self, Plan { ..old self, outline: @outline })
+
   @outline = winning_order(@outline.versions(), favorite, @blocs) else return false
   true
 }
+
+pub fn Plan.add_bloc(edit self, take bloc: Bloc) {
+  proved require ranks_only_listed(bloc, @outline)
+
+  @blocs.push(bloc)
+}
+
+pub fn Plan.replace_bloc(edit self, row: Size, take bloc: Bloc) {
+  proved require ranks_only_listed(bloc, @outline)
+
+  @blocs[row] = bloc
+}
+
+pub fn Plan.remove_bloc(edit self, row: Size) { @blocs.remove(row) }
 
 // A board whose result depends on the order, for a first look at the program.
 pub fn Plan.example() -> Plan {
@@ -70,5 +113,5 @@ pub fn Plan.example() -> Plan {
 
 fn Plan.add_example_bloc(edit self, name: Str, members: Members, written: Str) {
   ranking = Ranking.parse(written, @outline.versions()) catch error { panic("{error}") }
-  @blocs.push(Bloc { name, members, ranking })
+  @add_bloc(Bloc { name, members, ranking })
 }

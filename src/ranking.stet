@@ -17,6 +17,11 @@ pub spec fn is_ranked_above(ranking: Ranking, one: Version, other: Version) -> B
     and (not ranking.places.has(other) or ranking.places[one] < ranking.places[other])
 }
 
+// It names none but these versions.
+pub spec fn is_among(ranking: Ranking, versions: [Version]) -> Bool {
+  every version, _ in ranking.places { versions.has(version) }
+}
+
 pub fn Ranking.forget(edit self, version: Version) {
   claim not @places.has(version)
   claim every other: Version {
@@ -56,10 +61,14 @@ pub RankingError is Shown {
 
 // Reads letters in either case, best first. A space or a comma can stand for >.
 pub fn Ranking.parse(text: Str, versions: [Version]) -> Ranking {
+  claim if succeeds { is_among(result, versions) }
+
   by_letter = Map.of(versions, version => ("{version}", version))
   spaced = text.upper_ascii().replace(",", " ").replace(">", " > ").replace("=", " = ")
   var ranking = Ranking {}, place: Size = 0, previous = ">"
   for word in spaced.words() {
+    invariant is_among(ranking, versions)
+
     if is_sign(word) {
       if is_sign(previous) { fail RankingError.stray_sign }
     } else {

@@ -5,7 +5,7 @@ import ./outline { Move }
 fn plan_of(motions: Size, blocs: [Bloc]) -> Plan {
   var plan = Plan.new()
   for version in first_versions(motions) { _ = plan.add_version("{version}".lower_ascii()) }
-  plan.blocs = copy blocs
+  for each_bloc in blocs { plan.add_bloc(each_bloc) }
   plan
 }
 
