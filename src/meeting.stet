@@ -1,5 +1,6 @@
 // Plays out an outline as a series of two-way votes.
 import ./outline { Line, Outline, times_listed }
+import ./procedure { Question, after_vote, has_amendments, next_put, questions, survivor }
 import ./version { Version }
 import ./voting { Bloc, Tally, beats, count_votes, is_true_count }
 
@@ -11,6 +12,15 @@ pub data Meeting { votes: List<Vote>, winner: Version }
 // A proposal has to win outright, so a tie keeps the standing text.
 spec fn loser(blocs: [Bloc], vote: Vote) -> Version {
   if beats(blocs, vote.proposed, vote.standing) { vote.standing } else { vote.proposed }
+}
+
+pub spec fn asked(votes: [Vote]) -> [Question] {
+  votes.map(vote => Question { proposed: vote.proposed, standing: vote.standing })
+}
+
+// Each pending line between the first and the last is waiting for the next, which amends it.
+spec fn is_chain(pending: [Line]) -> Bool {
+  every row in 1..pending.size - 1 { pending[row + 1].depth > pending[row].depth }
 }
 
 spec fn times_voted_out(blocs: [Bloc], votes: [Vote], version: Version) -> Int {
@@ -52,6 +62,10 @@ pub fn play(outline: Outline, blocs: [Bloc]) -> Meeting? {
   claim (result is none) == outline.lines.is_empty()
   claim if result is some(meeting) { are_true_counts(blocs, meeting.votes) }
 
+  // The right two versions meet in each vote, the right way round and in the right order.
+  claim if result is some(meeting) { asked(meeting.votes) == questions(blocs, outline.lines) }
+  claim result?.winner == survivor(blocs, outline.lines)
+
   // The winner is never voted out, and every other version is voted out exactly once.
   claim if result is some(meeting) {
     every version: Version {
@@ -72,6 +86,10 @@ pub fn play(outline: Outline, blocs: [Bloc]) -> Meeting? {
   var pending = List<Line>(), votes = List<Vote>()
   for at, line in outline.lines {
     invariant pending.is_empty() == (at == 0) and are_true_counts(blocs, votes)
+    invariant is_chain(pending)
+    invariant survivor(blocs, pending + outline.lines[at..]) == survivor(blocs, outline.lines)
+    invariant asked(votes) + questions(blocs, pending + outline.lines[at..])
+      == questions(blocs, outline.lines)
     invariant every version: Version {
       times_voted_out(blocs, votes, version) + times_listed(pending, version)
         == times_listed(outline.lines[..at], version)
@@ -84,20 +102,28 @@ pub fn play(outline: Outline, blocs: [Bloc]) -> Meeting? {
     }
 
     proof dominates_part(blocs, outline.lines, pending)
-    settle(edit pending, edit votes, line.depth, blocs)
+    settle(edit pending, edit votes, outline.lines[at..], blocs)
+    spec settled = pending
     pending.push(line)
+    prove pending + outline.lines[at + 1..] == settled + outline.lines[at..]
   }
 
   proof dominates_part(blocs, outline.lines, pending)
-  settle(edit pending, edit votes, 0, blocs)
+  settle(edit pending, edit votes, [], blocs)
   Meeting { votes, winner: (try pending.first()).version }
 }
 
-// Puts each pending line of this depth or deeper to the vote, starting with the innermost. The
-// first motion always stays, since it's the standing text for the motions that follow it.
-fn settle(edit pending: List<Line>, edit votes: List<Vote>, depth: Size, blocs: [Bloc]) {
+// Puts each pending line that the unread ones don't amend to the vote, starting with the innermost.
+// The first motion always stays, since it's the standing text for the motions that follow it.
+fn settle(edit pending: List<Line>, edit votes: List<Vote>, unread: [Line], blocs: [Bloc]) {
+  proved require is_chain(pending)
+
+  claim is_chain(pending + unread.first_items(1))
+  claim survivor(blocs, pending + unread) == survivor(blocs, old pending + unread)
+  claim asked(votes) + questions(blocs, pending + unread)
+    == asked(old votes) + questions(blocs, old pending + unread)
   claim pending.is_empty() == (old pending).is_empty()
-  claim depth > 0 or pending.size <= 1
+  claim not unread.is_empty() or pending.size <= 1
   claim if are_true_counts(blocs, old votes) { are_true_counts(blocs, votes) }
   claim every version: Version {
     times_voted_out(blocs, votes, version) + times_listed(pending, version)
@@ -110,14 +136,29 @@ fn settle(edit pending: List<Line>, edit votes: List<Vote>, depth: Size, blocs: 
     }
   }
 
+  depth = unread.first()?.depth else 0
   while pending.size >= 2 and pending[pending.size - 1].depth >= depth {
+    invariant is_chain(pending)
+    invariant survivor(blocs, pending + unread) == survivor(blocs, old pending + unread)
+    invariant asked(votes) + questions(blocs, pending + unread)
+      == asked(old votes) + questions(blocs, old pending + unread)
+
     last = pending.size - 1
+    spec remaining = pending + unread
+    spec earlier_votes = votes
+    prove not has_amendments(remaining, last)
+    prove every row in 1..last { has_amendments(remaining, row) }
+    prove next_put(remaining) == last
     proposed = pending[last].version
     standing = pending[last - 1].version
     tally = count_votes(blocs, proposed, standing)
     votes.push(Vote { proposed, standing, tally })
     if tally.is_carried() { pending[last - 1].version = proposed }
     pending.truncate(last)
+    prove pending + unread == after_vote(blocs, remaining, last)
+    prove asked(votes) == asked(earlier_votes) + [Question { proposed, standing }]
+    prove questions(blocs, remaining)
+      == [Question { proposed, standing }] + questions(blocs, pending + unread)
   }
 }
 
