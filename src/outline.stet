@@ -14,6 +14,13 @@ pub spec fn times_listed(lines: [Line], version: Version) -> Int {
   lines.count(line => line.version == version)
 }
 
+// Whether the line at `row` is an amendment to the one at `parent`.
+pub spec fn amends(lines: [Line], row: Int, parent: Int) -> Bool {
+  0 <= parent < row < lines.size
+    and lines[parent].depth < lines[row].depth
+    and every between in parent + 1..row { lines[between].depth >= lines[row].depth }
+}
+
 spec fn is_nested(lines: [Line]) -> Bool {
   every at in 0..lines.size {
     lines[at].depth <= if at == 0 { 0 } else { lines[at - 1].depth + 1 }
@@ -49,7 +56,7 @@ fn next_row_at_most(lines: [Line], start: Size, depth: Int) -> Size {
 }
 
 // Returns the row after this line and all that's nested in it.
-fn Outline.end_of(self, row: Size) -> Size {
+pub fn Outline.end_of(self, row: Size) -> Size {
   require row < @lines.size
 
   next_row_at_most(@lines, row + 1, @lines[row].depth)
@@ -63,6 +70,15 @@ pub fn Outline.add(edit self, version: Version, parent: Size? = none) {
   claim every other: Version {
     times_listed(@lines, other)
       == if other == version { 1 } else { times_listed(old @lines, other) }
+  }
+
+  // It goes after all that's nested in its parent, and no other line moves.
+  claim if parent is some(row) {
+    end = (old self).end_of(row)
+    line = Line { version, depth: (old @lines)[row].depth + 1 }
+    @lines == (old @lines)[..end] + [line] + (old @lines)[end..]
+  } else {
+    @lines == old @lines + [Line { version, depth: 0 }]
   }
 
   if parent is some(row) {

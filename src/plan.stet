@@ -1,4 +1,5 @@
 // All that the chair has entered: the versions, their outline and the blocs.
+import ./meeting { play }
 import ./orders { winning_order }
 import ./outline { Move, Outline, times_listed }
 import ./ranking { Ranking }
@@ -77,6 +78,7 @@ pub fn Plan.arrange_for(edit self, favorite: Version) -> Bool {
   proved require times_listed(@outline.lines, favorite) > 0
 
   claim identical(self, Plan { ..old self, outline: @outline })
+  claim if result { play(@outline, @blocs)?.winner == favorite } else { @outline == old @outline }
 
   @outline = winning_order(@outline.versions(), favorite, @blocs) else return false
   true

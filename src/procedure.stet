@@ -1,6 +1,6 @@
 // The order of business, as a clerk would follow it on paper: put the next line to the vote, strike
 // it out, and begin again. Only claims use this, and meeting.stet is proved to follow it.
-import ./outline { Line }
+import ./outline { Line, amends }
 import ./version { Version }
 import ./voting { Bloc, beats }
 
@@ -82,5 +82,43 @@ pub proof fn first_motion_stands_unless_beaten(blocs: [Bloc], lines: [Line]) {
 
   if lines.size > 1 {
     first_motion_stands_unless_beaten(blocs, after_vote(blocs, lines, next_put(lines)))
+  }
+}
+
+// There's one motion, and no amendment beats the text that it amends.
+pub spec fn has_only_weak_amendments(blocs: [Bloc], lines: [Line]) -> Bool {
+  lines.size > 0
+    and (every row in 1..lines.size { lines[row].depth > lines[0].depth })
+    and every row in 0..lines.size {
+      every parent in 0..row {
+        if amends(lines, row, parent) {
+          not beats(blocs, lines[row].version, lines[parent].version)
+        }
+      }
+    }
+}
+
+// Every vote then fails, so the motion wins.
+pub proof fn weak_amendments_fail(blocs: [Bloc], lines: [Line]) {
+  require has_only_weak_amendments(blocs, lines)
+  decreases lines.size
+
+  claim survivor(blocs, lines) == lines[0].version
+
+  if lines.size > 1 {
+    put = next_put(lines)
+    prove put == 1 or has_amendments(lines, put - 1)
+    prove amends(lines, put, put - 1)
+    rest = lines.without(put)
+    prove after_vote(blocs, lines, put) == rest
+    prove every row in 0..rest.size {
+      every parent in 0..row {
+        if amends(rest, row, parent) {
+          amends(lines, row + Int(row >= put), parent + Int(parent >= put))
+        }
+      }
+    }
+
+    weak_amendments_fail(blocs, rest)
   }
 }
