@@ -1,7 +1,8 @@
 // The state of the interface, and what the chair can do to it. This knows nothing of the screen.
 import unicode
 import ./meeting { play }
-import ./outline { Move }
+import ./orders { is_shut_out }
+import ./outline { Move, has_same_versions }
 import ./plan { Plan }
 import ./ranking { Ranking }
 import ./report { Paragraph, report }
@@ -127,6 +128,13 @@ pub fn App.move_version(edit self, move: Move) {
 
 // Shows how a chair could arrange the votes for the selected version to win.
 pub fn App.make_winner(edit self) {
+  claim has_same_versions(@plan.outline, (old @plan).outline)
+  claim identical(@plan.blocs, (old @plan).blocs)
+
+  // The version wins afterwards, unless no outline would do.
+  claim play(@plan.outline, @plan.blocs)?.winner == (old self).selected_version()
+    or is_shut_out(@plan.blocs, @plan.outline.lines, (old self).selected_version())
+
   version = @selected_version()
   if play(@plan.outline, @plan.blocs)?.winner == version {
     return @notice.add("{version} already wins in this order.")

@@ -1,8 +1,8 @@
 // Everything that the report has to say about an outline, before it's put into words.
 import ./circles { Circle, find_circles }
 import ./meeting { Meeting, Vote, challenges, play }
-import ./orders { possible_winners }
-import ./outline { Outline }
+import ./orders { is_shut_out, no_order_elects_another, possible_winners, winning_order }
+import ./outline { Outline, has_same_versions, times_listed }
 import ./version { Version }
 import ./voting { Bloc, beats, is_true_count }
 
@@ -46,6 +46,18 @@ pub fn examine(outline: Outline, blocs: [Bloc]) -> Findings? {
     }
   }
 
+  // The list has only versions of this outline, once each, and none that a stronger group shuts
+  // out.
+  claim if result is some(found) {
+    every version: Version {
+      found.possible_winners.count_of(version) <= times_listed(outline.lines, version)
+    }
+  }
+
+  claim if result is some(found) {
+    every version in found.possible_winners { not is_shut_out(blocs, outline.lines, version) }
+  }
+
   meeting = try play(outline, blocs)
   versions = outline.versions()
   against_winner = challenges(versions, meeting.winner, blocs)
@@ -57,4 +69,28 @@ pub fn examine(outline: Outline, blocs: [Bloc]) -> Findings? {
     possible_winners: versions.filter(version => could_win.has(version)),
     circles: find_circles(versions, blocs),
   }
+}
+
+// Each version that's said to be able to win really can. `winning_order` finds it an outline of the
+// same versions, under which it wins.
+pub proof fn each_named_version_can_win(outline: Outline, blocs: [Bloc], favorite: Version) {
+  claim if examine(outline, blocs) returns some(found) and found.possible_winners.has(favorite) {
+    if winning_order(outline, favorite, blocs) returns answer {
+      answer is some(order)
+        and has_same_versions(order, outline)
+        and play(order, blocs)?.winner == favorite
+    }
+  }
+}
+
+// Each version that wins under some outline of the same versions is named.
+pub proof fn each_winner_is_named(outline: Outline, other: Outline, blocs: [Bloc]) {
+  require has_same_versions(outline, other)
+
+  claim if examine(outline, blocs) returns some(found)
+      and play(other, blocs) returns some(meeting) {
+    found.possible_winners.has(meeting.winner)
+  }
+
+  no_order_elects_another(outline, other, blocs)
 }

@@ -42,7 +42,7 @@ pub spec fn is_dominant(blocs: [Bloc], lines: [Line], group: Set<Version>) -> Bo
   }
 }
 
-spec fn lists_any_of(lines: [Line], group: Set<Version>) -> Bool {
+pub spec fn lists_any_of(lines: [Line], group: Set<Version>) -> Bool {
   any line in lines { group.has(line.version) }
 }
 

@@ -1,28 +1,65 @@
 // What other orders of voting would do.
 import graph
-import ./meeting { dominates_part, is_dominant, play }
-import ./outline { Line, Outline, amends, times_listed }
+import ./meeting { dominates_part, is_dominant, lists_any_of, play }
+import ./outline { Line, Outline, amends, has_same_versions, times_listed }
 import ./procedure { has_only_weak_amendments, weak_amendments_fail }
 import ./version { Version }
 import ./voting { Bloc, beats, count_votes }
+
+// The version is outside some group that beats all outsiders, so no outline can elect it.
+pub spec fn is_shut_out(blocs: [Bloc], lines: [Line], version: Version) -> Bool {
+  any group: Set<Version> {
+    is_dominant(blocs, lines, group) and lists_any_of(lines, group) and not group.has(version)
+  }
+}
 
 // Returns the versions that win under some outline, given the winner under one. They're the
 // smallest group whose members all beat every outsider, which is known as the Smith set.
 pub fn possible_winners(outline: Outline, winner: Version, blocs: [Bloc]) -> Set<Version> {
   claim result.has(winner)
   claim is_dominant(blocs, outline.lines, result)
+  claim every group: Set<Version> {
+    if is_dominant(blocs, outline.lines, group) and group.has(winner) {
+      every member in result { group.has(member) }
+    }
+  }
 
   versions = outline.lines.map(line => line.version)
-  graph.reachable([winner], member => {
+  found = graph.reachable([winner], member => {
     versions.filter(rival => not count_votes(blocs, member, rival).is_carried())
   })
+
+  prove every group: Set<Version> {
+    if is_dominant(blocs, outline.lines, group) and group.has(winner) {
+      every member in found.keys() { group.has(member) }
+    }
+  } by {
+    stays_inside(blocs, outline.lines, group, found.keys())
+  }
+
+  found
+}
+
+// A search that starts in a dominant group can't leave it, since it only goes on to versions that
+// the one before doesn't beat.
+proof fn stays_inside(blocs: [Bloc], lines: [Line], group: Set<Version>, found: [Version]) {
+  require is_dominant(blocs, lines, group)
+  require every at, version in found {
+    group.has(version)
+      or times_listed(lines, version) > 0
+        and any earlier in 0..at { not beats(blocs, found[earlier], version) }
+  }
+
+  decreases found.size
+
+  claim every version in found { group.has(version) }
+
+  if found.size > 0 { stays_inside(blocs, lines, group, found[..found.size - 1]) }
 }
 
 // However the same versions are nested and ordered, the winner is one of those that were named.
 pub proof fn no_order_elects_another(outline: Outline, other: Outline, blocs: [Bloc]) {
-  require every version: Version {
-    times_listed(outline.lines, version) == times_listed(other.lines, version)
-  }
+  require has_same_versions(outline, other)
 
   claim if play(outline, blocs) is some(first) and play(other, blocs) is some(second) {
     possible_winners(outline, first.winner, blocs).has(second.winner)
@@ -31,22 +68,18 @@ pub proof fn no_order_elects_another(outline: Outline, other: Outline, blocs: [B
   dominates_part(blocs, outline.lines, other.lines)
 }
 
-// Returns an outline of these versions under which `favorite` wins, if there is one. It's the
+// Returns an outline of the same versions under which `favorite` wins, if there is one. It's the
 // first motion, and each of the others amends a text that it can't beat, so every vote fails.
-pub fn winning_order(versions: [Version], favorite: Version, blocs: [Bloc]) -> Outline? {
-  proved require versions.has(favorite)
+pub fn winning_order(given: Outline, favorite: Version, blocs: [Bloc]) -> Outline? {
+  proved require times_listed(given.lines, favorite) > 0
 
-  // It has each of the versions once, and no other.
-  claim if result is some(order) {
-    every version: Version {
-      times_listed(order.lines, version) == Int(versions.has(version))
-    }
-  }
-
+  claim if result is some(order) { has_same_versions(order, given) }
   claim if result is some(order) { play(order, blocs)?.winner == favorite }
 
+  claim if result is none { is_shut_out(blocs, given.lines, favorite) }
+
   var outline = Outline.new(), waiting = Deque<Version>()
-  var unplaced = versions.filter(version => version != favorite)
+  var unplaced = Set.of(given.versions().filter(version => version != favorite))
   outline.add(favorite)  // allow(slow-guard): the outline is empty.
   waiting.push_back(favorite)
 
@@ -55,24 +88,47 @@ pub fn winning_order(versions: [Version], favorite: Version, blocs: [Bloc]) -> O
     invariant has_only_weak_amendments(blocs, outline.lines)
       and outline.lines[0].version == favorite
     invariant every version: Version {
-      versions.has(version) == (times_listed(outline.lines, version) > 0 or unplaced.has(version))
+      times_listed(given.lines, version)
+        == times_listed(outline.lines, version) + Int(unplaced.has(version))
+    }
+
+    invariant every rival in unplaced {
+      every line in given.lines {
+        unplaced.has(line.version)
+          or waiting.items().has(line.version)
+          or beats(blocs, rival, line.version)
+      }
     }
 
     row = outline.row_of(standing) else panic("a version is placed before it waits")
-    var stronger = List<Version>()
-    for at, rival in unplaced {
+    var stronger = Set<Version>()
+    for rival in unplaced {
       invariant has_only_weak_amendments(blocs, outline.lines)
         and outline.lines[0].version == favorite
       invariant row < outline.lines.size and outline.lines[row].version == standing
       invariant every version: Version {
-        versions.has(version)
-          == (times_listed(outline.lines, version) > 0
-            or stronger.has(version)
-            or unplaced[at..].has(version))
+        times_listed(given.lines, version)
+          == times_listed(outline.lines, version)
+            + Int(stronger.has(version))
+            + Int(_rest.has(version))
+      }
+
+      invariant every one in stronger { unplaced.has(one) and beats(blocs, one, standing) }
+      invariant every version in unplaced {
+        _rest.has(version) or stronger.has(version) or waiting.items().has(version)
+      }
+
+      invariant every one in unplaced {
+        every line in given.lines {
+          line.version == standing
+            or unplaced.has(line.version)
+            or waiting.items().has(line.version)
+            or beats(blocs, one, line.version)
+        }
       }
 
       if count_votes(blocs, rival, standing).is_carried() {
-        stronger.push(rival)
+        stronger.add(rival)
       } else {
         proof weak_amendment_added(blocs, outline.lines, row, outline.end_of(row), rival)
 
@@ -86,6 +142,12 @@ pub fn winning_order(versions: [Version], favorite: Version, blocs: [Bloc]) -> O
   }
 
   proof weak_amendments_fail(blocs, outline.lines)
+  prove if not unplaced.is_empty() { lists_any_of(given.lines, unplaced) } by {
+    prove unplaced.has(unplaced.keys()[0])
+    prove times_listed(given.lines, unplaced.keys()[0]) > 0
+  }
+
+  prove is_dominant(blocs, given.lines, unplaced) and not unplaced.has(favorite)
   if unplaced.is_empty() { outline } else { none }
 }
 
@@ -120,4 +182,18 @@ proof fn weak_amendment_added(
       }
     }
   }
+}
+
+// A version that's shut out loses under every outline of the same versions.
+pub proof fn shut_out_never_wins(
+  outline: Outline,
+  other: Outline,
+  blocs: [Bloc],
+  version: Version,
+) {
+  require has_same_versions(outline, other) and is_shut_out(blocs, outline.lines, version)
+
+  claim play(other, blocs)?.winner != version
+
+  dominates_part(blocs, outline.lines, other.lines)
 }

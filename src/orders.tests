@@ -12,7 +12,7 @@ fn could_win(outline: Outline, blocs: [Bloc]) -> Set<Version> {
 
 test "any version in a circle at the top could win, but not one that they all beat" {
   expect could_win(outline_of("D A B C"), divided_board()) == Set.of([a, b, c])
-  expect winning_order(first_versions(4), d, divided_board()) is none
+  expect winning_order(outline_of("A B C D"), d, divided_board()) is none
 }
 
 test "a circle among the losers doesn't make the order matter" {
@@ -25,7 +25,7 @@ test "a tie at the top makes the order matter, though nothing beats the winner" 
 }
 
 test "a winning order has another version remove the one that would beat the favorite" {
-  order = winning_order(first_versions(4), a, divided_board()) else panic("A can win")
+  order = winning_order(outline_of("A B C D"), a, divided_board()) else panic("A can win")
   expect written(order) == "A .B ..C .D"
 }
 
@@ -57,7 +57,7 @@ test "each possible winner has a winning order" (
   blocs = blocs_of(samples) + if each(false, true) { divided_board() } else { [] }
   named = could_win(outline_after(moves), blocs)
   for favorite in first_versions(5) {
-    found = winning_order(first_versions(5), favorite, blocs)
+    found = winning_order(outline_after(moves), favorite, blocs)
     expect (found is not none) == named.has(favorite)
     if found is some(order) {
       expect winner_under(order, blocs) == favorite and order.versions() == first_versions(5)

@@ -14,6 +14,12 @@ pub spec fn times_listed(lines: [Line], version: Version) -> Int {
   lines.count(line => line.version == version)
 }
 
+pub spec fn has_same_versions(one: Outline, other: Outline) -> Bool {
+  every version: Version {
+    times_listed(one.lines, version) == times_listed(other.lines, version)
+  }
+}
+
 // Whether the line at `row` is an amendment to the one at `parent`.
 pub spec fn amends(lines: [Line], row: Int, parent: Int) -> Bool {
   0 <= parent < row < lines.size

@@ -1,7 +1,7 @@
 // All that the chair has entered: the versions, their outline and the blocs.
 import ./meeting { play }
-import ./orders { winning_order }
-import ./outline { Move, Outline, times_listed }
+import ./orders { is_shut_out, winning_order }
+import ./outline { Move, Outline, has_same_versions, times_listed }
 import ./ranking { Ranking }
 import ./version { Version }
 import ./voting { Bloc, Members }
@@ -78,9 +78,14 @@ pub fn Plan.arrange_for(edit self, favorite: Version) -> Bool {
   proved require times_listed(@outline.lines, favorite) > 0
 
   claim identical(self, Plan { ..old self, outline: @outline })
-  claim if result { play(@outline, @blocs)?.winner == favorite } else { @outline == old @outline }
+  claim has_same_versions(@outline, old @outline)
+  claim if result {
+    play(@outline, @blocs)?.winner == favorite
+  } else {
+    @outline == old @outline and is_shut_out(@blocs, @outline.lines, favorite)
+  }
 
-  @outline = winning_order(@outline.versions(), favorite, @blocs) else return false
+  @outline = winning_order(@outline, favorite, @blocs) else return false
   true
 }
 
