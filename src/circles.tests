@@ -2,7 +2,7 @@ import ./helpers { SampleBloc, bloc, blocs_of, divided_board, first_versions }
 
 fn circles_among(count: Size, blocs: [Bloc]) -> List<Text> {
   find_circles(first_versions(count), blocs)
-    .map(circle => circle.map(version => "{version}").join(""))
+    .map(circle => circle.map(step => "{step.winner}").join(""))
 }
 
 test "a circle is given once, in the direction of its majorities" {
@@ -44,8 +44,11 @@ test "the circles show every circular majority, and nothing else" (samples: List
   blocs = blocs_of(samples) + if each(false, true) { divided_board() } else { [] }
   var shown = Set<(Version, Version)>()
   for circle in find_circles(first_versions(5), blocs) {
-    expect Set.of(circle).size == circle.size
-    for at, version in circle { shown.add((version, circle[(at + 1) % circle.size])) }
+    expect Set.of(circle.map(step => step.winner)).size == circle.size
+    for at, step in circle {
+      expect step.loser == circle[(at + 1) % circle.size].winner
+      shown.add((step.winner, step.loser))
+    }
   }
 
   expect shown == circular_majorities(first_versions(5), blocs)

@@ -1,5 +1,5 @@
 // Everything that the report has to say about an outline, before it's put into words.
-import ./circles { Circle, find_circles }
+import ./circles { Circle, find_circles, goes_round, is_real, shows_all_of }
 import ./meeting { Meeting, Vote, challenges, play }
 import ./orders { is_shut_out, no_order_elects_another, possible_winners, winning_order }
 import ./outline { Outline, has_same_versions, times_listed }
@@ -56,6 +56,17 @@ pub fn examine(outline: Outline, blocs: [Bloc]) -> Findings? {
 
   claim if result is some(found) {
     every version in found.possible_winners { not is_shut_out(blocs, outline.lines, version) }
+  }
+
+  // Every circle is real, and if the majorities go round in any ring, each of its steps is shown.
+  claim if result is some(found) {
+    every circle in found.circles { is_real(blocs, outline.versions(), circle) }
+  }
+
+  claim if result is some(found) {
+    every ring: List<Version> {
+      if goes_round(blocs, outline.versions(), ring) { shows_all_of(found.circles, ring) }
+    }
   }
 
   meeting = try play(outline, blocs)

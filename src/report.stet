@@ -5,7 +5,7 @@ import ./findings { Findings, examine }
 import ./meeting { Vote }
 import ./plan { Plan }
 import ./version { Version }
-import ./voting { Bloc, count_votes, members_taking_part }
+import ./voting { Bloc, members_taking_part }
 
 pub type Tone = heading | plain | winner | warning | reassurance
 
@@ -18,7 +18,7 @@ pub fn report(plan: Plan) -> List<Paragraph> {
     section("Result", result_paragraphs(plan, found)),
     section("Agenda, with {attendance(plan)} taking part", agenda(plan, found.meeting.votes)),
     section("Each rival against the winner", found.challenges.map(vote => challenge(plan, vote))),
-    section("Circular majorities", found.circles.map(circle => describe_circle(plan, circle))),
+    section("Circular majorities", found.circles.map(describe_circle)),
   ])
 }
 
@@ -116,13 +116,10 @@ fn challenge(plan: Plan, vote: Vote) -> Paragraph {
   Paragraph { text: "{rival} {verb} {vote.standing}: {vote.tally}." }
 }
 
-fn describe_circle(plan: Plan, circle: Circle) -> Paragraph {
-  var steps = List<Text>()
-  for at, version in circle {
-    next = circle[(at + 1) % circle.size]
-    tally = count_votes(plan.blocs, version, next)
-    steps.push("{version} beats {next} by {tally.in_favor} to {tally.against}")
-  }
+fn describe_circle(circle: Circle) -> Paragraph {
+  steps = circle.map(step => {
+    "{step.winner} beats {step.loser} by {step.tally.in_favor} to {step.tally.against}"
+  })
 
   Paragraph { text: "{listed(steps, "and")}." }
 }

@@ -1,5 +1,7 @@
 import ./helpers { SampleBloc, bloc, blocs_of, divided_board, first_versions }
+import ./helpers { divided_samples, model_tally }
 import ./outline { Move }
+import ./voting { count_votes }
 
 // Returns a plan of motions whose titles are "a", "b" and so on.
 fn plan_of(motions: Size, blocs: [Bloc]) -> Plan {
@@ -98,4 +100,22 @@ test "each rival that beats the winner is named" (
 
   expect text.contains("doesn't matter") == is_unrivaled
   expect text.contains("decides the result") != is_unrivaled
+}
+
+fn lettered(letter: Str) -> Version { Version { number: Int(letter[0] - 'A') } }
+
+test "each circle that's printed closes, and has a model's counts" (extra: [SampleBloc; 3]) {
+  samples = divided_samples + extra.first_items(each(0..=3))
+  text = printed(plan_of(5, blocs_of(samples)))
+  (_, circles) = text.cut_text("Circular majorities\n")
+  expect text.contains("Some majorities are circular") == (circles is not none)
+  for line in (circles else "").lines() {
+    steps = line.trim_suffix(".").replace(" and ", ", ").split(',').map(step => "{step.trim()}")
+    for at, step in steps {
+      (winner, loser) = (lettered(step), lettered(steps[(at + 1) % steps.size]))
+      tally = model_tally(samples, winner, loser)
+      expect step == "{winner} beats {loser} by {tally.in_favor} to {tally.against}"
+      expect tally.in_favor > tally.against
+    }
+  }
 }

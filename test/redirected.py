@@ -40,6 +40,16 @@ def run(keys, path):
     return program.wait(), screen.decode()
 
 
+def chains(steps):
+    """Returns all that each key leads to, in any number of steps."""
+    reached = {start: set(ends) for start, ends in steps.items()}
+    for middle in steps:
+        for ends in reached.values():
+            if middle in ends:
+                ends |= reached[middle]
+    return reached
+
+
 def check_large_board():
     """Enters far more than a board would, and counts the votes again from the rankings."""
     alphabet = "ABCDEFGHIJKLMNOPQRSTUVWXYZ"
@@ -65,6 +75,22 @@ def check_large_board():
     winner = re.search(r"(\w+) \(Text\) wins\.", report)[1]
     stronger = [rival for rival in letters if support(rival, winner) > support(winner, rival)]
     assert stronger and re.findall(r"(\w+) \(Text\) would beat", report) == stronger
+
+    beaten = {one: {other for other in letters if support(one, other) > support(other, one)}
+              for one in letters}
+    leads_to = chains(beaten)
+    shown = set()
+    for circle in report.split("Circular majorities\n")[1].splitlines():
+        steps = re.findall(r"(\w+) beats (\w+) by (\d+) to (\d+)", circle)
+        for (one, other, in_favor, against), following in zip(steps, steps[1:] + steps[:1]):
+            assert other == following[0]
+            assert (int(in_favor), int(against)) == (support(one, other), support(other, one))
+            shown.add((one, other))
+    assert shown == {(one, other) for one in letters for other in beaten[one] if one in leads_to[other]}
+
+    outlasts = chains({one: {other for other in letters if one not in beaten[other]} for one in letters})
+    could_win = re.search(r"decides the result: (.*) could win", report)[1]
+    assert re.findall(r"[A-Z]+", could_win) == [one for one in letters if outlasts[one] == set(letters)]
 
 
 def check_full_disk():
