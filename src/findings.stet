@@ -21,6 +21,23 @@ pub data Findings {
 pub fn examine(outline: Outline, blocs: [Bloc]) -> Findings? {
   claim result?.meeting == play(outline, blocs)
 
+  // The winner is compared with every rival.
+  claim if result is some(found) {
+    every line in outline.lines {
+      line.version == found.meeting.winner
+        or any vote in found.challenges { vote.proposed == line.version }
+    }
+  }
+
+  claim if result is some(found) {
+    every vote in found.challenges {
+      vote.standing == found.meeting.winner
+        and is_true_count(blocs, vote.proposed, vote.standing, vote.tally)
+    }
+  }
+
+  claim if result is some(found) { found.challenges.is_empty() == (outline.lines.size == 1) }
+
   // Every version that would beat the winner is named.
   claim if result is some(found) {
     every line in outline.lines {
@@ -33,7 +50,8 @@ pub fn examine(outline: Outline, blocs: [Bloc]) -> Findings? {
   // Each one that's named does beat the winner, and has the right count.
   claim if result is some(found) {
     every upset in found.upsets {
-      beats(blocs, upset.proposed, found.meeting.winner)
+      upset.standing == found.meeting.winner
+        and beats(blocs, upset.proposed, found.meeting.winner)
         and is_true_count(blocs, upset.proposed, found.meeting.winner, upset.tally)
     }
   }
@@ -104,4 +122,22 @@ pub proof fn each_winner_is_named(outline: Outline, other: Outline, blocs: [Bloc
   }
 
   no_order_elects_another(outline, other, blocs)
+}
+
+// The list has two or more, which is when the chair is warned, just when it has more than the
+// winner.
+pub proof fn warning_means_another_could_win(outline: Outline, blocs: [Bloc]) {
+  claim if examine(outline, blocs) returns some(found) {
+    (found.possible_winners.size > 1)
+      == any version in found.possible_winners { version != found.meeting.winner }
+  }
+
+  each_winner_is_named(outline, outline, blocs)
+  if examine(outline, blocs) returns some(found) {
+    named = found.possible_winners
+    prove named.has(found.meeting.winner) and named.count_of(found.meeting.winner) <= 1
+    prove if named.size > 1 {
+      named[0] != found.meeting.winner or named[1] != found.meeting.winner
+    }
+  }
 }

@@ -11,8 +11,25 @@ pub type Tone = heading | plain | winner | warning | reassurance
 
 pub data Paragraph { text: Text, tone: Tone = :plain, indent: Size = 2 }
 
+pub spec fn says(paragraphs: [Paragraph], sentence: Str) -> Bool {
+  any paragraph in paragraphs { paragraph.text == sentence }
+}
+
 // Returns nothing for a plan that has no versions.
 pub fn report(plan: Plan) -> List<Paragraph> {
+  // Nothing that was found is lost on the way to the page.
+  claim if examine(plan.outline, plan.blocs) is some(found) {
+    every upset in found.upsets { says(result, upset_sentence(plan, upset)) }
+  }
+
+  claim if examine(plan.outline, plan.blocs) is some(found) and plan.outline.lines.size > 1 {
+    says(result, order_verdict(found).text)
+  }
+
+  claim if examine(plan.outline, plan.blocs) is some(found) {
+    every circle in found.circles { says(result, describe_circle(circle).text) }
+  }
+
   found = examine(plan.outline, plan.blocs) else return []
   joined([
     section("Result", result_paragraphs(plan, found)),
@@ -45,10 +62,28 @@ fn section(title: Str, paragraphs: [Paragraph]) -> List<Paragraph> {
 }
 
 fn joined(sections: [List<Paragraph>]) -> List<Paragraph> {
-  sections.filter(part => not part.is_empty()).join([Paragraph { text: "", indent: 0 }])
+  claim every part in sections {
+    every paragraph in part { result.has(paragraph) }
+  }
+
+  var paragraphs = List<Paragraph>()
+  for part in sections {
+    if not part.is_empty() and not paragraphs.is_empty() {
+      paragraphs.push(Paragraph { text: "", indent: 0 })
+    }
+
+    paragraphs.extend(part)
+  }
+
+  paragraphs
 }
 
 fn result_paragraphs(plan: Plan, found: Findings) -> List<Paragraph> {
+  claim if not found.challenges.is_empty() { says(result, order_verdict(found).text) }
+  claim if not found.challenges.is_empty() {
+    every upset in found.upsets { says(result, upset_sentence(plan, upset)) }
+  }
+
   winner = found.meeting.winner
   if found.challenges.is_empty() {
     return [Paragraph { text: "{named(plan, winner)} wins unopposed.", tone: :winner }]
@@ -62,10 +97,7 @@ fn result_paragraphs(plan: Plan, found: Findings) -> List<Paragraph> {
   }
 
   paragraphs.push(order_verdict(found))
-  for upset in found.upsets {
-    rival = named(plan, upset.proposed)
-    paragraphs.push(warning("{rival} would beat {winner} head to head: {upset.tally}."))
-  }
+  paragraphs.append(found.upsets.map(upset => warning(upset_sentence(plan, upset))))
 
   if not found.circles.is_empty() {
     paragraphs.push(Paragraph { text: "Some majorities are circular, as listed below." })
@@ -74,7 +106,13 @@ fn result_paragraphs(plan: Plan, found: Findings) -> List<Paragraph> {
   paragraphs
 }
 
+fn upset_sentence(plan: Plan, upset: Vote) -> Text {
+  "{named(plan, upset.proposed)} would beat {upset.standing} head to head: {upset.tally}."
+}
+
 fn order_verdict(found: Findings) -> Paragraph {
+  claim result.text.starts_with("The order of voting decides") == (found.possible_winners.size > 1)
+
   if found.possible_winners.size > 1 {
     letters = listed(found.possible_winners.map(version => "{version}"), "or")
     return warning("The order of voting decides the result: {letters} could win.")
