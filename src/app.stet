@@ -118,6 +118,8 @@ table obstacle(move: Move) -> Str {
 }
 
 pub fn App.move_version(edit self, move: Move) {
+  claim has_same_versions(@plan.outline, (old @plan).outline)
+
   version = @selected_version()
   var plan = copy @plan
   if not plan.move(@selected_row, move) { return @notice.add("{version} {obstacle(move)}.") }

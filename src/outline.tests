@@ -1,4 +1,4 @@
-import ./helpers { a, b, c, d, e, outline_of, written }
+import ./helpers { a, b, c, d, e, outline_after, outline_of, written }
 
 // Returns none if the move is refused.
 fn moved(text: Str, version: Version, move: Move) -> Text? {
@@ -53,5 +53,42 @@ test "the opposite move undoes a swap or a nesting" (steps: List<(u8, Move)>) {
       :nest => expect moved(written(outline), version, :unnest) == before
       :unnest => {}
     }
+  }
+}
+
+// Returns the text that each amendment amends.
+fn parents(outline: Outline) -> Map<Version, Version> {
+  var found = Map<Version, Version>()
+  for row, line in outline.lines {
+    if outline.lines[..row].last_where(above => above.depth < line.depth) is some(parent) {
+      found[line.version] = parent.version
+    }
+  }
+
+  found
+}
+
+test "a move never changes what another line amends" (steps: List<(u8, Move)>) {
+  var outline = outline_of("A .B ..C D .E")
+  for (choice, move) in steps {
+    before = parents(outline)
+    row = Int(choice) % 5
+    version = outline.lines[row].version
+    _ = outline.move(row, move)
+    for other in [a, b, c, d, e].filter(one => one != version or move is :earlier | :later) {
+      expect parents(outline).get(other) == before.get(other)
+    }
+  }
+}
+
+test "a removed line's amendments amend what it did" (steps: List<(u8, Move)>) {
+  var outline = outline_after(steps)
+  row = each(0..5)
+  (removed, before) = (outline.lines[row].version, parents(outline))
+  outline.remove(row)
+  for line in outline.lines {
+    parent = before.get(line.version)
+    expect parents(outline).get(line.version)
+      == if parent == removed { before.get(removed) } else { parent }
   }
 }

@@ -56,6 +56,14 @@ pub fn Plan.remove_version(edit self, row: Size) {
     other == (old @outline).lines[row].version or @titles.get(other) == (old @titles).get(other)
   }
 
+  // Nor is any bloc, or its place for another version.
+  claim @blocs.size == (old @blocs).size and every at, bloc in @blocs {
+    every other: Version {
+      other == (old @outline).lines[row].version
+        or bloc.ranking.places.get(other) == (old @blocs)[at].ranking.places.get(other)
+    }
+  }
+
   // The next version to get this letter mustn't inherit its supporters.
   claim every bloc in @blocs {
     not bloc.ranking.places.has((old @outline).lines[row].version)

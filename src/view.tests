@@ -45,7 +45,7 @@ test "motions and amendments are added, and the report follows" {
 }
 
 test "a blank title is refused, and Esc leaves the plan alone" {
-  expect after("m  \r").screen.contains("Type a title first.")
+  expect after(each("m  \r", "m\u{3000}\r")).screen.contains("Type a title first.")
   trial = after("mOld\re and more{escape}mquit{escape}")
   expect trial.outline() == "A" and trial.screen.contains("A (Old) wins unopposed.")
   expect not trial.session.has_quit()
@@ -74,7 +74,10 @@ test "versions can be deleted until none is left" {
   expect after("x{down.repeat(4)}dddddd").outline() == ""
 }
 
-test "the example never replaces the chair's own work" { expect after("mOld\rx").outline() == "A" }
+test "the example never replaces the chair's own work" {
+  expect after("mOld\rx").outline() == "A"
+  expect after("bStaff\r3\r\rx").app.plan.blocs.map(bloc => bloc.members) == [3]
+}
 
 test "a bloc is entered, and its votes count" {
   trial = after("mOld\rmNew\rbStaff\r3\rb a\r")
@@ -224,7 +227,7 @@ test "? explains the keys, which do nothing until it's closed" {
 
 test "q asks first if there's work to lose" {
   expect after(each("q", "xqy")).session.has_quit()
-  expect not after(each("xq", "xqny", "xq{escape}y")).session.has_quit()
+  expect not after(each("xq", "xqny", "xq{escape}y", "bStaff\r3\r\rq")).session.has_quit()
 }
 
 // A view that panics fails the test.
