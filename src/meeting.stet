@@ -138,6 +138,13 @@ fn settle(edit pending: List<Line>, edit votes: List<Vote>, unread: [Line], bloc
 
   depth = unread.first()?.depth else 0
   while pending.size >= 2 and pending[pending.size - 1].depth >= depth {
+    // A member of a dominant group only ever loses to another member.
+    invariant every group: Set<Version> {
+      if is_dominant(blocs, old pending, group) and lists_any_of(old pending, group) {
+        is_dominant(blocs, pending, group) and lists_any_of(pending, group)
+      }
+    }
+
     invariant is_chain(pending)
     invariant survivor(blocs, pending + unread) == survivor(blocs, old pending + unread)
     invariant asked(votes) + questions(blocs, pending + unread)
