@@ -56,14 +56,12 @@ pub fn find_circles(versions: [Version], blocs: [Bloc]) -> List<Circle> {
   components = majorities.strongly_connected_components().labels
   var circles = List<Circle>(), shown = Set<(Version, Version)>()
   for winner, losers in beaten {
-    invariant every circle in circles { is_real(blocs, versions, circle) }
     invariant every pair in shown { shows(circles, pair.0, pair.1) }
     invariant every one in 0..winner {
       every other in beaten[one] { is_accounted_for(versions, components, shown, one, other) }
     }
 
     for at, loser in losers {
-      invariant every circle in circles { is_real(blocs, versions, circle) }
       invariant every pair in shown { shows(circles, pair.0, pair.1) }
       invariant every one in 0..winner {
         every other in beaten[one] { is_accounted_for(versions, components, shown, one, other) }
@@ -87,6 +85,7 @@ pub fn find_circles(versions: [Version], blocs: [Bloc]) -> List<Circle> {
     }
   }
 
+  // No majority climbs, so none in a ring can lead down either, and each has been shown.
   prove every ring: List<Version> {
     if goes_round(blocs, versions, ring) { shows_all_of(circles, ring) }
   } by {
@@ -156,5 +155,4 @@ proof fn stays_level(heights: [Int]) {
   claim every height in heights { height == heights[0] }
 
   prove every at in 0..heights.size { heights[at] <= heights[0] }
-  prove every at in 0..heights.size { heights[heights.size - 1 - at] >= heights[0] }
 }

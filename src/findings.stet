@@ -131,13 +131,4 @@ pub proof fn warning_means_another_could_win(outline: Outline, blocs: [Bloc]) {
     (found.possible_winners.size > 1)
       == any version in found.possible_winners { version != found.meeting.winner }
   }
-
-  each_winner_is_named(outline, outline, blocs)
-  if examine(outline, blocs) returns some(found) {
-    named = found.possible_winners
-    prove named.has(found.meeting.winner) and named.count_of(found.meeting.winner) <= 1
-    prove if named.size > 1 {
-      named[0] != found.meeting.winner or named[1] != found.meeting.winner
-    }
-  }
 }

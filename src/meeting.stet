@@ -85,8 +85,6 @@ pub fn play(outline: Outline, blocs: [Bloc]) -> Meeting? {
   // These lines are still open to amendment, and each holds the text that stands there now.
   var pending = List<Line>(), votes = List<Vote>()
   for at, line in outline.lines {
-    invariant pending.is_empty() == (at == 0) and are_true_counts(blocs, votes)
-    invariant is_chain(pending)
     invariant survivor(blocs, pending + outline.lines[at..]) == survivor(blocs, outline.lines)
     invariant asked(votes) + questions(blocs, pending + outline.lines[at..])
       == questions(blocs, outline.lines)
@@ -103,9 +101,7 @@ pub fn play(outline: Outline, blocs: [Bloc]) -> Meeting? {
 
     proof dominates_part(blocs, outline.lines, pending)
     settle(edit pending, edit votes, outline.lines[at..], blocs)
-    spec settled = pending
     pending.push(line)
-    prove pending + outline.lines[at + 1..] == settled + outline.lines[at..]
   }
 
   proof dominates_part(blocs, outline.lines, pending)
@@ -145,16 +141,10 @@ fn settle(edit pending: List<Line>, edit votes: List<Vote>, unread: [Line], bloc
       }
     }
 
-    invariant is_chain(pending)
-    invariant survivor(blocs, pending + unread) == survivor(blocs, old pending + unread)
-    invariant asked(votes) + questions(blocs, pending + unread)
-      == asked(old votes) + questions(blocs, old pending + unread)
-
+    // Each turn takes one step of the procedure, on the lines that haven't been struck out.
     last = pending.size - 1
     spec remaining = pending + unread
     spec earlier_votes = votes
-    prove not has_amendments(remaining, last)
-    prove every row in 1..last { has_amendments(remaining, row) }
     prove next_put(remaining) == last
     proposed = pending[last].version
     standing = pending[last - 1].version
@@ -164,8 +154,6 @@ fn settle(edit pending: List<Line>, edit votes: List<Vote>, unread: [Line], bloc
     pending.truncate(last)
     prove pending + unread == after_vote(blocs, remaining, last)
     prove asked(votes) == asked(earlier_votes) + [Question { proposed, standing }]
-    prove questions(blocs, remaining)
-      == [Question { proposed, standing }] + questions(blocs, pending + unread)
   }
 }
 

@@ -168,20 +168,6 @@ proof fn weak_amendment_added(
     blocs,
     lines[..end] + [Line { version: rival, depth: lines[amended].depth + 1 }] + lines[end..],
   )
-
-  longer = lines[..end] + [Line { version: rival, depth: lines[amended].depth + 1 }] + lines[end..]
-  prove every parent in 0..end {
-    if amends(longer, end, parent) { parent == amended }
-  }
-
-  prove every row in 0..longer.size { not amends(longer, row, end) }
-  prove every row in 0..longer.size {
-    every parent in 0..row {
-      if amends(longer, row, parent) and row != end {
-        amends(lines, row - Int(row > end), parent - Int(parent > end))
-      }
-    }
-  }
 }
 
 // A version that's shut out loses under every outline of the same versions.

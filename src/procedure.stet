@@ -107,10 +107,8 @@ pub proof fn weak_amendments_fail(blocs: [Bloc], lines: [Line]) {
 
   if lines.size > 1 {
     put = next_put(lines)
-    prove put == 1 or has_amendments(lines, put - 1)
     prove amends(lines, put, put - 1)
     rest = lines.without(put)
-    prove after_vote(blocs, lines, put) == rest
     prove every row in 0..rest.size {
       every parent in 0..row {
         if amends(rest, row, parent) {

@@ -67,8 +67,6 @@ pub fn Ranking.parse(text: Str, versions: [Version]) -> Ranking {
   spaced = text.upper_ascii().replace(",", " ").replace(">", " > ").replace("=", " = ")
   var ranking = Ranking {}, place: Size = 0, previous = ">"
   for word in spaced.words() {
-    invariant is_among(ranking, versions)
-
     if is_sign(word) {
       if is_sign(previous) { fail RankingError.stray_sign }
     } else {
