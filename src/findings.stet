@@ -64,8 +64,7 @@ pub fn examine(outline: Outline, blocs: [Bloc]) -> Findings? {
     }
   }
 
-  // The list has only versions of this outline, once each, and none that a stronger group shuts
-  // out.
+  // The list has only versions of this outline, once each, and none that's shut out.
   claim if result is some(found) {
     every version: Version {
       found.possible_winners.count_of(version) <= times_listed(outline.lines, version)
@@ -124,8 +123,7 @@ pub proof fn each_winner_is_named(outline: Outline, other: Outline, blocs: [Bloc
   no_order_elects_another(outline, other, blocs)
 }
 
-// The list has two or more, which is when the chair is warned, just when it has more than the
-// winner.
+// The chair is warned when the list has two or more. That's just when another version is on it.
 pub proof fn warning_means_another_could_win(outline: Outline, blocs: [Bloc]) {
   claim if examine(outline, blocs) returns some(found) {
     (found.possible_winners.size > 1)

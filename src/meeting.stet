@@ -1,6 +1,6 @@
 // Plays out an outline as a series of two-way votes.
 import ./outline { Line, Outline, times_listed }
-import ./procedure { Question, after_vote, has_amendments, next_put, questions, survivor }
+import ./procedure { Question, after_vote, next_put, questions, survivor }
 import ./version { Version }
 import ./voting { Bloc, Tally, beats, count_votes, is_true_count }
 

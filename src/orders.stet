@@ -1,7 +1,9 @@
 // What other orders of voting would do.
+part proofs/orders
+
 import graph
 import ./meeting { dominates_part, is_dominant, lists_any_of, play }
-import ./outline { Line, Outline, amends, has_same_versions, times_listed }
+import ./outline { Line, Outline, has_same_versions, times_listed }
 import ./procedure { has_only_weak_amendments, weak_amendments_fail }
 import ./version { Version }
 import ./voting { Bloc, beats, count_votes }
@@ -40,23 +42,6 @@ pub fn possible_winners(outline: Outline, winner: Version, blocs: [Bloc]) -> Set
   found
 }
 
-// A search that starts in a dominant group can't leave it, since it only goes on to versions that
-// the one before doesn't beat.
-proof fn stays_inside(blocs: [Bloc], lines: [Line], group: Set<Version>, found: [Version]) {
-  require is_dominant(blocs, lines, group)
-  require every at, version in found {
-    group.has(version)
-      or times_listed(lines, version) > 0
-        and any earlier in 0..at { not beats(blocs, found[earlier], version) }
-  }
-
-  decreases found.size
-
-  claim every version in found { group.has(version) }
-
-  if found.size > 0 { stays_inside(blocs, lines, group, found[..found.size - 1]) }
-}
-
 // However the same versions are nested and ordered, the winner is one of those that were named.
 pub proof fn no_order_elects_another(outline: Outline, other: Outline, blocs: [Bloc]) {
   require has_same_versions(outline, other)
@@ -75,7 +60,6 @@ pub fn winning_order(given: Outline, favorite: Version, blocs: [Bloc]) -> Outlin
 
   claim if result is some(order) { has_same_versions(order, given) }
   claim if result is some(order) { play(order, blocs)?.winner == favorite }
-
   claim if result is none { is_shut_out(blocs, given.lines, favorite) }
 
   var outline = Outline.new(), waiting = Deque<Version>()
@@ -85,26 +69,18 @@ pub fn winning_order(given: Outline, favorite: Version, blocs: [Bloc]) -> Outlin
 
   // Going breadth first keeps the nesting shallow.
   while waiting.pop_front() is some(standing) {
-    invariant has_only_weak_amendments(blocs, outline.lines)
-      and outline.lines[0].version == favorite
+    invariant is_safe_for(blocs, outline.lines, favorite)
+    invariant beats_all_but(blocs, given.lines, unplaced, waiting.items())
     invariant every version: Version {
       times_listed(given.lines, version)
         == times_listed(outline.lines, version) + Int(unplaced.has(version))
     }
 
-    invariant every rival in unplaced {
-      every line in given.lines {
-        unplaced.has(line.version)
-          or waiting.items().has(line.version)
-          or beats(blocs, rival, line.version)
-      }
-    }
-
     row = outline.row_of(standing) else panic("a version is placed before it waits")
     var stronger = Set<Version>()
     for rival in unplaced {
-      invariant has_only_weak_amendments(blocs, outline.lines)
-        and outline.lines[0].version == favorite
+      invariant is_safe_for(blocs, outline.lines, favorite)
+      invariant beats_all_but(blocs, given.lines, unplaced, [standing] + waiting.items())
       invariant row < outline.lines.size and outline.lines[row].version == standing
       invariant every version: Version {
         times_listed(given.lines, version)
@@ -116,15 +92,6 @@ pub fn winning_order(given: Outline, favorite: Version, blocs: [Bloc]) -> Outlin
       invariant every one in stronger { unplaced.has(one) and beats(blocs, one, standing) }
       invariant every version in unplaced {
         _rest.has(version) or stronger.has(version) or waiting.items().has(version)
-      }
-
-      invariant every one in unplaced {
-        every line in given.lines {
-          line.version == standing
-            or unplaced.has(line.version)
-            or waiting.items().has(line.version)
-            or beats(blocs, one, line.version)
-        }
       }
 
       if count_votes(blocs, rival, standing).is_carried() {
@@ -142,6 +109,8 @@ pub fn winning_order(given: Outline, favorite: Version, blocs: [Bloc]) -> Outlin
   }
 
   proof weak_amendments_fail(blocs, outline.lines)
+
+  // Nothing is waiting now, so any versions that are left beat all those that were placed.
   prove if not unplaced.is_empty() { lists_any_of(given.lines, unplaced) } by {
     prove unplaced.has(unplaced.keys()[0])
     prove times_listed(given.lines, unplaced.keys()[0]) > 0
@@ -149,25 +118,6 @@ pub fn winning_order(given: Outline, favorite: Version, blocs: [Bloc]) -> Outlin
 
   prove is_dominant(blocs, given.lines, unplaced) and not unplaced.has(favorite)
   if unplaced.is_empty() { outline } else { none }
-}
-
-proof fn weak_amendment_added(
-  blocs: [Bloc],
-  lines: [Line],
-  amended: Int,
-  end: Int,
-  rival: Version,
-) {
-  require has_only_weak_amendments(blocs, lines)
-  require 0 <= amended < end <= lines.size and lines[amended].depth < 1 << 56
-  require every row in amended + 1..end { lines[row].depth > lines[amended].depth }
-  require end == lines.size or lines[end].depth <= lines[amended].depth
-  require not beats(blocs, rival, lines[amended].version)
-
-  claim has_only_weak_amendments(
-    blocs,
-    lines[..end] + [Line { version: rival, depth: lines[amended].depth + 1 }] + lines[end..],
-  )
 }
 
 // A version that's shut out loses under every outline of the same versions.
