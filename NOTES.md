@@ -16,6 +16,7 @@
 4. Every version gets its vote. Nesting and ordering never lose a version or list one twice.
 5. I'm told that the order decides the result when it does, and only then.
 6. If the majorities go round in a circle I'm told so, and every circle that I'm shown is real.
+7. Each version in the outline has a title, and a ranking names only versions in the outline.
 
 ## Other rules
 - A version keeps its letter when it moves. A new one gets the first free letter, and every bloc puts

@@ -33,21 +33,43 @@ abstains between equals. Nothing is kept between runs.
 ## What's proved
 - In every vote, each bloc that's present votes as its ranking says, and for, against and abstaining
   add up to the members taking part.
-- A vote replaces the standing text only with more for than against, so a tie keeps it. The winner is
-  never voted out, and every other version is voted out exactly once.
-- Every version that would beat the winner head to head is found, with the right count, and no other.
-- No outline of the same versions elects one that's missing from the list of those that could win.
-  A version that beats every other wins under any outline.
-- Moving a line never loses a version or lists one twice, and a deleted version leaves every
-  ranking.
-- The report that the screen draws from is always the one for the current outline and blocs.
+- The right two versions meet in each vote, in the order that src/procedure.stet sets out, and the
+  standing text is the one from higher up the outline.
+- A vote replaces the standing text only with more for than against, so a tie keeps it, and a first
+  motion that nothing beats wins. The winner is never voted out, and every other version is voted out
+  exactly once.
+- The winner is compared with every rival. Each that would beat it head to head is found, with the
+  right count, and each that's found does beat it.
+- A version is on the "could win" list if some outline of the same versions elects it, and only then.
+  The verdict says that the order decides just when that list has more than the winner. A version that
+  beats every other wins under any outline.
+- After `w`, the outline has the same versions and the blocs are as they were. The selected version
+  then wins, unless no outline would elect it.
+- Adding, moving or deleting a line never loses another version or lists one twice. A deleted version
+  leaves every ranking, and the others keep their places there.
+- Each version in the outline has a title, and a ranking names only versions in the outline.
+- The report has a paragraph for each version that would beat the winner, for each circle and, if
+  there's a rival, for the verdict on the order. The report that the screen draws from is always the
+  one for the current outline and blocs.
+
+The proofs start from rankings that have been read, and stop at the report's list of paragraphs. They
+cover calls that return, so they don't rule out a panic or a hang.
+
+## What's checked on every call
+A library searches for the circles, and the program checks its answers and panics at a wrong one.
+Given those checks, it's proved that each circle closes, that each step is an outright majority with
+the right count, and that every majority that's part of any circle is in one that's listed. That the
+checks never fail is only tested.
 
 ## What's only tested
-- Which two versions meet in each vote, and which of them is standing, against a slow model.
-- That each version that's said to be able to win really can, against every outline of four versions,
-  and that `w` finds it an outline with all the versions.
-- That the circles are real and show every circular majority, against a slow model.
-- Reading rankings, putting the findings into words, the screen, the keys, undo and printing.
+- Reading a ranking from what's typed.
+- The wording of the report, with the letters and numbers in it, the agenda's paragraphs, and that
+  the report says nothing more. For generated boards, the "would beat" lines and the "could win" list
+  on the screen, and the counts in the printed circles, are compared with a slow model.
+- That a circle never passes through a version twice.
+- Where a line goes when it's moved, and that it takes its amendments along.
+- The screen, the keys, undo and printing.
 
-A script enters 60 versions and 40 blocs into the built program, and counts the votes again. There's
-no limit on either, but at 200 versions and 100 blocs each change takes a second or two.
+A script enters 60 versions and 40 blocs into the built program, and works out the counts, the circles
+and the "could win" list again. There's no limit on either, but at 200 versions and 100 blocs each
+change takes a second or two.
