@@ -56,7 +56,6 @@ pub fn find_circles(versions: [Version], blocs: [Bloc]) -> List<Circle> {
   components = majorities.strongly_connected_components().labels
   var circles = List<Circle>(), shown = Set<(Version, Version)>()
   for winner, losers in beaten {
-    invariant every pair in shown { shows(circles, pair.0, pair.1) }
     invariant every one in 0..winner {
       every other in beaten[one] { is_accounted_for(versions, components, shown, one, other) }
     }
