@@ -41,3 +41,9 @@ test "it says so if there's no terminal" {
   Terminal.attached = false
   expect main() == 1 and Log.lines.any(line => line.contains("can't use the terminal"))
 }
+
+test "Alt-D deletes a word of a title, and not the version" {
+  run_as_written()
+  Stdin.after(1s, "xe\x01\x1bdNew\r\x03")  // Ctrl-A goes to the start of the field.
+  expect main() == 130 and Stdout.out.contains("A (New policy)")
+}
