@@ -2,7 +2,9 @@
 import sockets { FakeSignals }
 import system { FakeEnv, FakeLog, FakeStdin, FakeStdout }
 import unix { FakeTerminal }
+import ./helpers { bloc }
 import ./plan { Plan }
+import ./voting { Bloc }
 
 with Env = FakeEnv.new(),
   Log = FakeLog.new(),
@@ -46,4 +48,27 @@ test "Alt-D deletes a word of a title, and not the version" {
   run_as_written()
   Stdin.after(1s, "xe\x01\x1bdNew\r\x03")  // Ctrl-A goes to the start of the field.
   expect main() == 130 and Stdout.out.contains("A (New policy)")
+}
+
+// Returns what a terminal sends for each printable key and Backspace with Alt, and for each arrow
+// with Alt, which has two encodings.
+fn alt_keys() -> List<Text> {
+  List.filled_by(96, at => "\x1b{Char(u8(32 + at))}")
+    + ["A", "B", "C", "D"].flat_map(arrow => ["\x1b[1;3{arrow}", "\x1b\x1b[{arrow}"])
+}
+
+test "a key that's pressed with Alt stays in the form, and changes nothing else" {
+  run_as_written()
+  var expected = Plan.example()
+  (opening, typed) = each(("e", "New\r"), ("\te\r\r", "C\r"))
+  if opening == "e" {
+    expected.retitle(0, "New")
+  } else {
+    expected.replace_bloc(0, Bloc { ..bloc(5, "C"), name: "Maintainers" })
+  }
+
+  Stdin.after(1s, "x{opening}")
+  Stdin.after(2s, each(alt_keys()))
+  Stdin.after(4s, "\x05\x15{typed}\x03")  // Ctrl-E and Ctrl-U clear the field.
+  expect main() == 130 and Stdout.out.ends_with(report.printed(expected))
 }
