@@ -32,6 +32,8 @@
 - Only outright majorities make a circle. There can be very many circles, so the report lists enough
   of them to show each circular majority at least once.
 - `w` may move the first motion too, and may nest to any depth.
+- A key that's pressed with Alt is never a command, and never closes a form. Terminals send Alt as
+  Esc, so a key that comes within 50 ms of Esc counts as Alt and that key.
 - `x` loads the example only when nothing has been entered.
 - `q` asks first, unless nothing has been entered. The report is also printed after Ctrl-C (exit code
   130) or a signal. If it can't be written, it goes to standard error and the exit code is 1.

@@ -18,13 +18,10 @@ const time_to_stop = 5s
 
 // Takes over the terminal, runs the view until it ends, and then puts the terminal back.
 fn run_on_screen(edit app: App) -> ui.Ending {
-  // A quick Esc and a letter are two keys here, since no shortcut uses Alt.
-  options = ui.Options { uses_alt: false }
-
   // The screen still shows if the report is going to a file or a pipe.
   (ending, received) = terminal.take_over_output(() => {
     terminal.full_screen(time_to_stop, screen => with ScreenIo = screen.io() {
-      ui.run(edit app, options, (edit draft, edit provider) => with ui.View = edit provider {
+      ui.run(edit app, (edit draft, edit provider) => with ui.View = edit provider {
         view.show(edit draft)
       })
     })

@@ -44,6 +44,13 @@ test "it says so if there's no terminal" {
   expect main() == 1 and Log.lines.any(line => line.contains("can't use the terminal"))
 }
 
+test "Esc by itself cancels a form, and the next key is a command again" {
+  run_as_written()
+  Stdin.after(1s, "xmNew\x1b")
+  Stdin.after(1200ms, "qy")
+  expect main() == 0 and has_printed_example()
+}
+
 test "Alt-D deletes a word of a title, and not the version" {
   run_as_written()
   Stdin.after(1s, "xe\x01\x1bdNew\r\x03")  // Ctrl-A goes to the start of the field.

@@ -26,6 +26,8 @@ fn Trial.report_words(self) -> Text {
   rows.replace("│", " ").replace("┃", " ").words().list().join(" ")
 }
 
+// All the keys arrive at once, so `uses_alt: false` stands for the pause that a person leaves after
+// Esc. main.tests presses Alt.
 fn after(keys: Str, size: (Int, Int) = (80, 24)) -> Trial {
   var trial = Trial { app: App.new(), session: ui.Session.new(size) }
   trial.session.send_keys(keys, uses_alt: false)
