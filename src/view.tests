@@ -58,6 +58,14 @@ test "a version is renamed" {
   expect after("mOld\r\r{clear_field}New\r").screen.contains("A New")
 }
 
+fn pasted(text: Str) -> Text { "\x1b[200~{text}\x1b[201~" }
+
+test "a tab or a direction mark that's pasted doesn't spoil the printed report" {
+  trial = after("m{pasted("1.\tPay maintainers")}\rb{pasted("\u{200e}Staff")}\r3\r\r")
+  text = report.printed(trial.app.plan)
+  expect text.contains("A (1. Pay maintainers) wins") and text.contains("  Staff (3 members)")
+}
+
 test "the selection follows a line as it's moved, and the winner changes" {
   expect after("x").screen.contains("E (Security work only) wins.")
   trial = after("x]]")
