@@ -66,6 +66,38 @@ test "a tab or a direction mark that's pasted doesn't spoil the printed report" 
   expect text.contains("A (1. Pay maintainers) wins") and text.contains("  Staff (3 members)")
 }
 
+// A generated Char is seldom one of these.
+const hidden_chars: List<Char> = [
+  ' ', '\t', '\n', '\u{7}', '\u{85}', '\u{a0}', '\u{200f}', '\u{2028}', '\u{202a}', '\u{2066}',
+]
+
+fn visible(text: Str) -> List<Char> {
+  text.char_list().filter(char => not char.is_space() and not char.is_unsafe_to_print())
+}
+
+test "whatever is pasted as a title or a name is printed as it's kept" (pieces: List<(u8, Char?)>) {
+  var text = ""
+  for (choice, char) in pieces {
+    text.push_char(char else hidden_chars[Int(choice) % hidden_chars.size])
+  }
+
+  var trial = after("")
+  is_title = each(true, false)
+  trial.session.send_keys(if is_title { "m" } else { "b" })
+  trial.session.send_event(:paste(text))
+  trial.session.send_keys(if is_title { "\r" } else { "\r3\r\r" })
+  trial.render()
+  plan = trial.app.plan
+  if visible(text).is_empty() {
+    expect plan == Plan.new()
+    return
+  }
+
+  kept = if is_title { plan.title(Version { number: 0 }) } else { plan.blocs[0].name[..] }
+  expect visible(kept) == visible(text)
+  expect report.printed(plan).contains(if is_title { "  A ({kept})\n" } else { "  {kept} (3 " })
+}
+
 test "the selection follows a line as it's moved, and the winner changes" {
   expect after("x").screen.contains("E (Security work only) wins.")
   trial = after("x]]")
