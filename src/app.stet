@@ -80,9 +80,23 @@ pub fn App.ask_for_title(edit self, purpose: Purpose) {
   @dialog = :title(TitleForm { purpose, title })
 }
 
+// Pasted text can have tabs and invisible marks, which the printed report would show as U+FFFD.
+fn printable(typed: Str) -> Text {
+  var text = ""
+  for char in typed.chars {
+    if not char.is_unsafe_to_print() {
+      text.push_char(char)
+    } else if char.is_space() {
+      text.push(' ')
+    }
+  }
+
+  unicode.trim(text)
+}
+
 pub fn App.submit_title(edit self) {
   some(:title(form)) = @dialog else panic("the form isn't open")
-  title = unicode.trim(form.title)
+  title = printable(form.title)
   if title.is_empty() { return @notice.add("Type a title first.") }
 
   var plan = copy @plan
@@ -163,7 +177,7 @@ pub fn App.edit_bloc(edit self) {
 }
 
 fn BlocForm.to_bloc(self, versions: [Version]) -> Bloc {
-  name = unicode.trim(@name)
+  name = printable(@name)
   if name.is_empty() {
     fail FieldError { field: :bloc_name, message: "Type a name for the bloc." }
   }
