@@ -18,6 +18,11 @@ test "case and spacing don't matter, and a space or a comma stands for >" {
   expect "{parsed(each("b>c=a>e", " B  c = a, e ", "b,a=c,e"))}" == "B > A = C > E"
 }
 
+test "a no-break or a wide space is a space too" {
+  space = each("\u{a0}", "\u{202f}", "\u{3000}")
+  expect "{parsed("B{space}>{space}A{space}C")}" == "B > A > C"
+}
+
 test "a ranking may be empty" { expect parsed(each("", "  ")) == Ranking {} }
 
 test "a mistake is refused, with its reason" {

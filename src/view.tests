@@ -66,6 +66,11 @@ test "a tab or a direction mark that's pasted doesn't spoil the printed report" 
   expect text.contains("A (1. Pay maintainers) wins") and text.contains("  Staff (3 members)")
 }
 
+test "a size and a ranking are read as they look, whatever is pasted with them" {
+  trial = after("xbStaff\r{pasted("\u{202a}3\u{202c}")}\r{pasted("\u{200e}B\u{a0}>\tA")}\r")
+  expect trial.screen.contains("Staff        3  B > A > rest")
+}
+
 // A generated Char is seldom one of these.
 const hidden_chars: List<Char> = [
   ' ', '\t', '\n', '\u{7}', '\u{85}', '\u{a0}', '\u{200f}', '\u{2028}', '\u{202a}', '\u{2066}',
