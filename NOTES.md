@@ -25,10 +25,11 @@
   amendments to the text that it amended. Deleting a line moves its amendments out by one level.
 - An absent bloc isn't taking part, so it doesn't count as abstaining.
 - A bloc has at least one member, and at most what a 64-bit integer holds. A title or a bloc's name
-  can't be blank, but two may be the same. A tab or a line break that's pasted into one becomes a
-  space, and other control characters and direction marks are dropped.
-- In a ranking, case doesn't matter, and a space or a comma can stand for `>`. An empty ranking
-  abstains on every vote.
+  can't be blank, but two may be the same.
+- A tab or a line break that's pasted into a form becomes a space. Other control characters and
+  direction marks are dropped.
+- In a ranking, case doesn't matter, and any kind of space or a comma can stand for `>`. An empty
+  ranking abstains on every vote.
 - A tie at the top counts as the order deciding the result, since whichever text stands would win.
 - Only outright majorities make a circle. There can be very many circles, so the report lists enough
   of them to show each circular majority at least once.

@@ -80,7 +80,7 @@ pub fn App.ask_for_title(edit self, purpose: Purpose) {
   @dialog = :title(TitleForm { purpose, title })
 }
 
-// Pasted text can have tabs and invisible marks, which the printed report would show as U+FFFD.
+// Pasted text can have tabs and invisible marks, which can be neither parsed nor printed.
 fn printable(typed: Str) -> Text {
   var text = ""
   for char in typed.chars {
@@ -182,9 +182,8 @@ fn BlocForm.to_bloc(self, versions: [Version]) -> Bloc {
     fail FieldError { field: :bloc_name, message: "Type a name for the bloc." }
   }
 
-  members =
-    Members.of(unicode.trim(@members).to_int() else fail bad_members()) else fail bad_members()
-  ranking = Ranking.parse(@ranking, versions) catch error {
+  members = Members.of(printable(@members).to_int() else fail bad_members()) else fail bad_members()
+  ranking = Ranking.parse(printable(@ranking), versions) catch error {
     fail FieldError { field: :ranking, message: "{error}" }
   }
 

@@ -1,4 +1,5 @@
 // A bloc's preferences among the versions, and how the chair writes them, as in "B > A = C".
+import unicode
 import ./version { Version }
 
 // A lower place is better, and versions may share one. Those that are left out come last together.
@@ -66,7 +67,7 @@ pub fn Ranking.parse(text: Str, versions: [Version]) -> Ranking {
   by_letter = Map.of(versions, version => ("{version}", version))
   spaced = text.upper_ascii().replace(",", " ").replace(">", " > ").replace("=", " = ")
   var ranking = Ranking {}, place: Size = 0, previous = ">"
-  for word in spaced.words() {
+  for word in unicode.words(spaced) {
     if is_sign(word) {
       if is_sign(previous) { fail RankingError.stray_sign }
     } else {
