@@ -33,16 +33,16 @@ abstains between equals. Nothing is kept between runs.
 ## What's proved
 - In every vote, each bloc that's present votes as its ranking says, and for, against and abstaining
   add up to the members taking part.
-- The right two versions meet in each vote, in the order that src/procedure.stet sets out, and the
-  standing text is the one from higher up the outline.
+- Lines are put from the top down, each after its own amendments are settled, and each against the
+  text that stands by then. That text is always from higher up the outline.
 - A vote replaces the standing text only with more for than against, so a tie keeps it, and a first
   motion that nothing beats wins. The winner is never voted out, and every other version is voted out
   exactly once.
 - The winner is compared with every rival. Each that would beat it head to head is found, with the
   right count, and each that's found does beat it.
 - A version is on the "could win" list if some outline of the same versions elects it, and only then.
-  The verdict says that the order decides just when that list has more than the winner. A version that
-  beats every other wins under any outline.
+  Those outlines may have any first motion and any depth. The report says that the order decides just
+  when a version besides the winner is on the list. One that beats every other wins under any outline.
 - After `w`, the outline has the same versions and the blocs are as they were. The selected version
   then wins, unless no outline would elect it.
 - Adding, moving or deleting a line never loses another version or lists one twice. A deleted version
@@ -52,8 +52,8 @@ abstains between equals. Nothing is kept between runs.
   there's a rival, for the verdict on the order. The report that the screen draws from is always the
   one for the current outline and blocs.
 
-The proofs start from rankings that have been read, and stop at the report's list of paragraphs. They
-cover calls that return, so they don't rule out a panic or a hang.
+These proofs are about the results that the program works out. Reading what's typed, and putting the
+results into words, are only tested. Nor do the proofs rule out a panic or a hang.
 
 ## What's checked on every call
 A library searches for the circles, and the program checks its answers and panics at a wrong one.
@@ -62,13 +62,14 @@ the right count, and that every majority that's part of any circle is in one tha
 checks never fail is only tested.
 
 ## What's only tested
-- Reading a ranking from what's typed.
-- The wording of the report, with the letters and numbers in it, the agenda's paragraphs, and that
-  the report says nothing more. For generated boards, the "would beat" lines and the "could win" list
-  on the screen, and the counts in the printed circles, are compared with a slow model.
+- Reading a title, a name, a size or a ranking from what's typed or pasted.
+- The report's words, letters and numbers, including which version it names as the winner. For
+  generated boards, the "would beat" lines and the "could win" list on the screen, and the counts in
+  the printed circles, are compared with a slow model.
+- That the report shows the agenda and each rival's count against the winner, and says nothing more.
 - That a circle never passes through a version twice.
 - Where a line goes when it's moved, and that it takes its amendments along.
-- The screen, the keys, undo and printing.
+- The screen, undo, printing and the keys, including that a key acts on the selected line or bloc.
 
 A script enters 60 versions and 40 blocs into the built program, and works out the counts, the circles
 and the "could win" list again. There's no limit on either, but at 200 versions and 100 blocs each
