@@ -1,10 +1,16 @@
 # Notes
 
 ## Open questions
+- **May another order change which text is standing?** Here it may, so "could win" and `w` can move
+  the first motion. If a new policy ties 3 to 3 with the current one, the report says that either could
+  win, and `w` puts the new one first. With the first motion fixed, only the current one could.
 - **Should a plan be kept between runs?** SPEC.md names no file, so the program opens none. The
-  printed report has all that was entered, but it can't be read back in.
+  printed report has all that was entered, but it can't be read back in. Ctrl-C quits without asking,
+  and what `u` undoes can't be redone.
 - **How deep may amendments nest?** Many rule books stop at an amendment to an amendment. SPEC.md
   gives no limit, so there's none, and "could win in another order" counts outlines of any depth.
+  `w` nests three deep for the example's C or D. At 80 columns, a line that's about 14 deep is
+  indented out of sight.
 - **Who abstains?** SPEC.md doesn't say. Here a bloc abstains when it ranks the two versions equally,
   and a vote is carried by more for than against, however many abstain.
 
@@ -38,4 +44,5 @@
   Esc, so a key that comes within 50 ms of Esc counts as Alt and that key.
 - `x` loads the example only when nothing has been entered.
 - `q` asks first, unless nothing has been entered. The report is also printed after Ctrl-C (exit code
-  130) or a signal. If it can't be written, it goes to standard error and the exit code is 1.
+  130), a closed terminal, SIGTERM, SIGINT or SIGQUIT. If it can't be written, it goes to standard
+  error and the exit code is 1.
