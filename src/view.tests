@@ -111,6 +111,13 @@ test "the selection follows a line as it's moved, and the winner changes" {
   expect after("x]]{right}[{left}[").outline() == "B .C A D .E"
 }
 
+test "the last of eighteen nested versions can be read" {
+  trial = after("m" + List.filled_by(18, at => "V{at + 1}\r").join("a"))
+  expect trial.screen.contains("Q V17") and trial.screen.contains("R V18")
+  text = report.printed(trial.app.plan)
+  expect text.contains("\n  A (V1)\n") and text.contains("\n  {" ".repeat(34)}R (V18)\n")
+}
+
 test "a move that can't be made says why, until the next key" {
   expect after("x[").screen.contains("A already comes first at its level.")
   expect not after("x[{down}").screen.contains("already")
