@@ -1,7 +1,9 @@
 # Notes
 
 ## Open questions
-None.
+- **May a line that's five deep give up some indentation for a title in wide characters, such as
+  Chinese?** At 80 columns it can have room for only seven of them, where every line should show eight.
+  But lines up to five deep are to keep their look, so here it doesn't.
 
 ## Rules that must always hold
 1. Votes for, votes against and abstentions add up to the members taking part, and everyone votes
@@ -23,6 +25,9 @@ None.
   it last until its ranking is edited.
 - A line moves with its amendments, and only past its rivals. Unnesting puts it after all the other
   amendments to the text that it amended. Deleting a line moves its amendments out by one level.
+- On the screen, a line that's more than five deep is indented no further than one that's six deep,
+  and has its depth as a number. At 80 columns it shows its letter and at least eight characters of its
+  title, and its indentation gives way if they need the room.
 - An absent bloc isn't taking part, so it doesn't count as abstaining.
 - A bloc has at least one member, and at most what a 64-bit integer holds. A title or a bloc's name
   can't be blank, but two may be the same.

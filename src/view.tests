@@ -118,6 +118,50 @@ test "the last of eighteen nested versions can be read" {
   expect text.contains("\n  A (V1)\n") and text.contains("\n  {" ".repeat(34)}R (V18)\n")
 }
 
+// Returns what the outline's panel shows before these words, if it shows them.
+fn Trial.outline_before(self, words: Str) -> Text? {
+  (panels, _) = @screen.cut_text("╭ Report")
+  row = try panels.lines().first_where(shown => shown.contains(" {words}"))
+  "{row.cut_text(" {words}").0} ".trim_prefix("│ ")
+}
+
+// Reads a line's depth as the chair would: from its number if it has one, or else its indentation.
+fn apparent_depth(branch: Str) -> Int {
+  branch.replace("└", "").trim().to_int() else branch.char_count() / 2
+}
+
+// Each step climbs out by some levels, and then nests a run of amendments.
+type Levels = Size where it <= 20
+
+test "any line shows its letter, its title's start and its depth" (steps: [(Levels, Levels); 3]) {
+  (start, rest) = each(("Security", " work only, for now"), ("安全対策だけに資", "金を出す"))
+  var plan = Plan.new(), depth = 0
+  for (climb, run) in steps {
+    depth = max(depth - climb, 0)
+    for _ in 0..=run {
+      parent = plan.outline.lines.find_last_where(line => line.depth == depth - 1)
+      _ = plan.add_version(start + rest, parent)
+      depth += 1
+    }
+  }
+
+  var trial = Trial { app: App.new(plan), session: ui.Session.new((80, 24)) }
+  for row, line in plan.outline.lines {
+    // Five deep, the full indentation leaves room for just seven wide characters (see NOTES.md).
+    text = "{line.version} {if line.depth == 5 { start.first_bytes(21) } else { start }}"
+    if trial.outline_before(text) is none {
+      trial.app.selected_row = row
+      trial.render()
+    }
+
+    branch = trial.outline_before(text) else panic("{text} is hidden at depth {line.depth}")
+    expect apparent_depth(branch) == line.depth
+    if line.depth <= 5 {
+      expect branch == ["", "└ ", "  └ ", "    └ ", "      └ ", "        └ "][line.depth]
+    }
+  }
+}
+
 test "a move that can't be made says why, until the next key" {
   expect after("x[").screen.contains("A already comes first at its level.")
   expect not after("x[{down}").screen.contains("already")
