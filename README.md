@@ -27,6 +27,8 @@ The first motion is the standing text, so list the current policy first if keepi
 Lines are put from the top down, each after its own amendments are settled. So the example's E is put
 against D, and whichever survives is put against the text that stands by then.
 
+On the screen, a line that's more than five deep has its depth as a number, as in `17 └ R`.
+
 A ranking is written as `B > A = C`. Versions that are left out come last together, and a bloc
 abstains between equals. Nothing is kept between runs.
 

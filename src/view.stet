@@ -1,13 +1,19 @@
 // What the screen shows, and what each key does.
+import unicode
 import extra/term_ui as ui
 import extra/tui { Run, Style }
 import ./app { App, BlocForm }
 import ./forms
 import ./help
+import ./outline { Line }
 import ./report { Tone, preferences }
 
 // A longer name is cut short in the list, to leave room for the ranking.
 const max_name_width = 14
+
+// A deeper line has its depth as a number, so that there's room for the start of its title.
+const max_plain_depth = 5
+const min_title_characters = 8
 
 const muted = Style { dim: true }
 const letter_style = Style { color: :cyan, bold: true }
@@ -61,17 +67,30 @@ fn outline_panel(edit app: App) {
   ui.panel("Outline", width: :percent(42), padding: (1, 0), () => {
     app.selected_row = ui.list("outline", app.plan.outline.lines.size, app.selected_row, row => {
       line = app.plan.outline.lines[row]
-      branch = if line.depth == 0 { "" } else { "  ".repeat(line.depth - 1) + "└ " }
-      runs: List<Run> = [
-        Run { text: branch, style: muted },
-        Run { text: "{line.version}", style: letter_style },
-        Run { text: " {app.plan.title(line.version)}" },
-      ]
-      ui.styled_text(runs, wraps: false)
+      outline_row(line, app.plan.title(line.version))
     })
 
     if not app.plan.outline.lines.is_empty() { outline_keys(edit app) }
   })
+}
+
+fn outline_row(line: Line, title: Str) {
+  ui.with_size(height: :fixed(1), (columns, _) => {
+    shortest = "{line.version} {unicode.first_graphemes(title, min_title_characters)}…"
+    runs: List<Run> = [
+      Run { text: branch(line.depth, columns - tui.display_width(shortest)), style: muted },
+      Run { text: "{line.version}", style: letter_style },
+      Run { text: " {title}" },
+    ]
+    ui.styled_text(runs, wraps: false)
+  })
+}
+
+// Returns what goes before a line's letter. A numbered line is indented only if there's room.
+fn branch(depth: Size, room: Int) -> Text {
+  if depth == 0 { return "" }
+  if depth <= max_plain_depth { return "  ".repeat(depth - 1) + "└ " }
+  "{depth} └ ".pad_start(room.clamp(0, 2 * (max_plain_depth + 1)))
 }
 
 fn outline_keys(edit app: App) {

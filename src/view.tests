@@ -113,7 +113,7 @@ test "the selection follows a line as it's moved, and the winner changes" {
 
 test "the last of eighteen nested versions can be read" {
   trial = after("m" + List.filled_by(18, at => "V{at + 1}\r").join("a"))
-  expect trial.screen.contains("Q V17") and trial.screen.contains("R V18")
+  expect trial.screen.contains(" 16 └ Q V17") and trial.screen.contains(" 17 └ R V18")
   text = report.printed(trial.app.plan)
   expect text.contains("\n  A (V1)\n") and text.contains("\n  {" ".repeat(34)}R (V18)\n")
 }
