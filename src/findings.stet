@@ -1,7 +1,7 @@
 // Everything that the report has to say about an outline, before it's put into words.
 import ./circles { Circle, find_circles, goes_round, is_real, shows_all_of }
 import ./meeting { Meeting, Vote, challenges, play }
-import ./orders { is_shut_out, no_order_elects_another, possible_winners, winning_order }
+import ./orders { contenders, is_shut_out, no_order_elects_another, successors, winning_order }
 import ./outline { Outline, has_same_versions, times_listed }
 import ./version { Version }
 import ./voting { Bloc, beats, is_true_count }
@@ -12,8 +12,10 @@ pub data Findings {
   challenges: List<Vote>,
   // The challenges that would carry.
   upsets: List<Vote>,
-  // The versions that win under some outline, which include the winner.
+  // The versions that win under some outline with the same first motion, which include the winner.
   possible_winners: List<Version>,
+  // The versions that win only under outlines with another first motion.
+  winners_under_other_text: List<Version>,
   circles: List<Circle>,
 }
 
@@ -60,7 +62,7 @@ pub fn examine(outline: Outline, blocs: [Bloc]) -> Findings? {
   claim if result is some(found) {
     every line in outline.lines {
       found.possible_winners.has(line.version)
-        == possible_winners(outline, found.meeting.winner, blocs).has(line.version)
+        == contenders(outline, found.meeting.winner, blocs).has(line.version)
     }
   }
 
@@ -89,12 +91,16 @@ pub fn examine(outline: Outline, blocs: [Bloc]) -> Findings? {
   meeting = try play(outline, blocs)
   versions = outline.versions()
   against_winner = challenges(versions, meeting.winner, blocs)
-  could_win = possible_winners(outline, meeting.winner, blocs)
+  could_win = contenders(outline, meeting.winner, blocs)
+  could_stand = successors(outline, outline.lines[0].version, blocs)
   Findings {
     meeting,
     challenges: against_winner,
     upsets: against_winner.filter(vote => vote.tally.is_carried()),
-    possible_winners: versions.filter(version => could_win.has(version)),
+    possible_winners: versions.filter(one => could_win.has(one) and could_stand.has(one)),
+    winners_under_other_text: versions.filter(
+      one => could_win.has(one) and not could_stand.has(one)
+    ),
     circles: find_circles(versions, blocs),
   }
 }

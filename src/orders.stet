@@ -17,7 +17,7 @@ pub spec fn is_shut_out(blocs: [Bloc], lines: [Line], version: Version) -> Bool 
 
 // Returns the versions that win under some outline, given the winner under one. They're the
 // smallest group whose members all beat every outsider, which is known as the Smith set.
-pub fn possible_winners(outline: Outline, winner: Version, blocs: [Bloc]) -> Set<Version> {
+pub fn contenders(outline: Outline, winner: Version, blocs: [Bloc]) -> Set<Version> {
   claim result.has(winner)
   claim is_dominant(blocs, outline.lines, result)
   claim every group: Set<Version> {
@@ -47,10 +47,19 @@ pub proof fn no_order_elects_another(outline: Outline, other: Outline, blocs: [B
   require has_same_versions(outline, other)
 
   claim if play(outline, blocs) is some(first) and play(other, blocs) is some(second) {
-    possible_winners(outline, first.winner, blocs).has(second.winner)
+    contenders(outline, first.winner, blocs).has(second.winner)
   }
 
   dominates_part(blocs, outline.lines, other.lines)
+}
+
+// Returns the first motion, and each version that could take its place after some run of votes. A
+// tie keeps the standing text, so each step has to be an outright majority.
+pub fn successors(outline: Outline, first: Version, blocs: [Bloc]) -> Set<Version> {
+  versions = outline.lines.map(line => line.version)
+  graph.reachable([first], standing => {
+    versions.filter(rival => count_votes(blocs, rival, standing).is_carried())
+  })
 }
 
 // Returns an outline of the same versions under which `favorite` wins, if there is one. It's the

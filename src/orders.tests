@@ -1,3 +1,4 @@
+import ./findings { Findings, examine }
 import ./helpers { SampleBloc, a, b, bloc, blocs_of, c, d, divided_board, first_versions }
 import ./helpers { outline_after, outline_of, written }
 import ./outline { Move }
@@ -6,8 +7,12 @@ fn winner_under(outline: Outline, blocs: [Bloc]) -> Version {
   play(outline, blocs)?.winner else panic("the outline is empty")
 }
 
+fn findings_for(outline: Outline, blocs: [Bloc]) -> Findings {
+  examine(outline, blocs) else panic("the outline is empty")
+}
+
 fn could_win(outline: Outline, blocs: [Bloc]) -> Set<Version> {
-  possible_winners(outline, winner_under(outline, blocs), blocs)
+  Set.of(findings_for(outline, blocs).possible_winners)
 }
 
 test "any version in a circle at the top could win, but not one that they all beat" {
@@ -20,8 +25,11 @@ test "a circle among the losers doesn't make the order matter" {
   expect could_win(outline_of("A B C D"), blocs) == Set.of([d])
 }
 
-test "a tie at the top makes the order matter, though nothing beats the winner" {
-  expect could_win(outline_of("A B C"), [bloc(2, "A B"), bloc(2, "B A")]) == Set.of([a, b])
+test "a tie at the top makes the order matter only if the standing text can be replaced" {
+  blocs = [bloc(2, "A B"), bloc(2, "B A")]
+  expect could_win(outline_of("C A B"), blocs) == Set.of([a, b])
+  expect could_win(outline_of("A B C"), blocs) == Set.of([a])
+  expect findings_for(outline_of("A B C"), blocs).winners_under_other_text == [b]
 }
 
 test "a winning order has another version remove the one that would beat the favorite" {
@@ -43,11 +51,18 @@ fn add_winners(start: Outline, unplaced: [Version], blocs: [Bloc], edit winners:
   }
 }
 
-test "the possible winners are those of all 336 outlines of four" (samples: [SampleBloc; 4]) {
+test "the two lists have the winners of all 336 outlines of four" (samples: [SampleBloc; 4]) {
   blocs = blocs_of(samples)
-  var winners = Set<Version>()
-  add_winners(Outline.new(), first_versions(4), blocs, edit winners)
-  expect could_win(outline_of("C A .D B"), blocs) == winners
+  var same_text = Set<Version>(), other_text = Set<Version>()
+  for first in first_versions(4) {
+    edit winners = if first == c { same_text } else { other_text }
+    others = first_versions(4).filter(version => version != first)
+    add_winners(outline_of("{first}"), others, blocs, edit winners)
+  }
+
+  found = findings_for(outline_of("C A .D B"), blocs)
+  expect Set.of(found.possible_winners) == same_text
+  expect Set.of(found.winners_under_other_text) == other_text.difference(same_text)
 }
 
 test "each possible winner has a winning order" (
@@ -55,7 +70,7 @@ test "each possible winner has a winning order" (
   samples: List<SampleBloc>,
 ) {
   blocs = blocs_of(samples) + if each(false, true) { divided_board() } else { [] }
-  named = could_win(outline_after(moves), blocs)
+  named = contenders(outline_after(moves), winner_under(outline_after(moves), blocs), blocs)
   for favorite in first_versions(5) {
     found = winning_order(outline_after(moves), favorite, blocs)
     expect (found is not none) == named.has(favorite)

@@ -35,6 +35,9 @@ spec fn is_nested(lines: [Line]) -> Bool {
 
 pub fn Outline.new() -> Outline { Outline {} }
 
+// The first motion is the standing text.
+pub fn Outline.first_motion(self) -> Version? { @lines.first()?.version }
+
 pub fn Outline.row_of(self, version: Version) -> Size? {
   claim (result is none) == (times_listed(@lines, version) == 0)
 

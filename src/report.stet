@@ -97,6 +97,10 @@ fn result_paragraphs(plan: Plan, found: Findings) -> List<Paragraph> {
   }
 
   paragraphs.push(order_verdict(found))
+  if not found.winners_under_other_text.is_empty() {
+    paragraphs.push(Paragraph { text: other_text_sentence(found) })
+  }
+
   paragraphs.append(found.upsets.map(upset => warning(upset_sentence(plan, upset))))
 
   if not found.circles.is_empty() {
@@ -114,14 +118,24 @@ fn order_verdict(found: Findings) -> Paragraph {
   claim result.text.starts_with("The order of voting decides") == (found.possible_winners.size > 1)
 
   if found.possible_winners.size > 1 {
-    letters = listed(found.possible_winners.map(version => "{version}"), "or")
+    letters = any_of(found.possible_winners)
     return warning("The order of voting decides the result: {letters} could win.")
   }
 
+  reason = if found.challenges.any(vote => vote.tally.is_tied()) {
+    "is the standing text, and no rival beats it"
+  } else {
+    "beats every rival"
+  }
+
   Paragraph {
-    text: "The order of voting doesn't matter: {found.meeting.winner} beats every rival.",
+    text: "The order of voting doesn't matter: {found.meeting.winner} {reason}.",
     tone: :reassurance,
   }
+}
+
+fn other_text_sentence(found: Findings) -> Text {
+  "If another text were standing, {any_of(found.winners_under_other_text)} could win too."
 }
 
 fn agenda(plan: Plan, votes: [Vote]) -> List<Paragraph> {
@@ -182,7 +196,10 @@ pub fn named(plan: Plan, version: Version) -> Text { "{version} ({plan.title(ver
 
 fn warning(text: Str) -> Paragraph { Paragraph { text, tone: :warning } }
 
-// Joins two or more items, as in "A, B or C".
+fn any_of(versions: [Version]) -> Text { listed(versions.map(version => "{version}"), "or") }
+
+// Joins one or more items, as in "A, B or C".
 fn listed(items: [Text], conjunction: Str) -> Text {
+  if items is [only] { return only }
   "{items[..items.size - 1].join(", ")} {conjunction} {items[items.size - 1]}"
 }

@@ -52,10 +52,10 @@ test "a version that beats all the others is safe from the order" {
   expect not text.contains("would beat") and not text.contains("ircular")
 }
 
-test "a tie keeps the standing text, and shows that the order decides" {
+test "a tie keeps the standing text, and the report says what another text would do" {
   text = printed(plan_of(2, [bloc(2, "A"), bloc(2, "B"), bloc(1, "")]))
   expect text.contains("2 for, 2 against, 1 abstaining. Tied, so A stands.")
-  expect text.contains("A or B could win") and text.contains("B (b) ties with A")
+  expect text.contains("were standing, B could win too.") and text.contains("B (b) ties with A")
   expect text.contains("Bloc (1 member): no preferences") and not text.contains("would beat")
 }
 
@@ -90,16 +90,19 @@ test "each rival that beats the winner is named" (
   winner = first_versions(5).first_where(version => text.contains("{named(plan, version)} wins."))
     else panic("the report has no winner")
 
-  var is_unrivaled = true
+  var is_unrivaled = true, is_unbeaten = true
   for rival in first_versions(5).filter(version => version != winner) {
     tally = count_votes(plan.blocs, rival, winner)
     sentence = "{named(plan, rival)} would beat {winner} head to head: {tally}."
     expect text.contains(sentence) == (tally.in_favor > tally.against)
     if tally.in_favor >= tally.against { is_unrivaled = false }
+    if tally.in_favor > tally.against { is_unbeaten = false }
   }
 
-  expect text.contains("doesn't matter") == is_unrivaled
-  expect text.contains("decides the result") != is_unrivaled
+  holds_on_ties = is_unbeaten and not is_unrivaled and plan.outline.lines[0].version == winner
+  expect text.contains("doesn't matter: {winner} beats every rival.") == is_unrivaled
+  expect text.contains("doesn't matter: {winner} is the standing text, and no") == holds_on_ties
+  expect text.contains("decides the result") != (is_unrivaled or holds_on_ties)
 }
 
 fn lettered(letter: Str) -> Version { Version { number: Int(letter[0] - 'A') } }

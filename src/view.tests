@@ -291,6 +291,25 @@ fn model_could_win(samples: [SampleBloc], version: Version) -> Bool {
   reached.size == 5
 }
 
+// Returns whether a chain of outright wins leads from this version to A, or it's A itself.
+fn model_could_replace_a(samples: [SampleBloc], version: Version) -> Bool {
+  var reached = Set.of([version])
+  for _ in 0..5 {
+    for rival in first_versions(5) {
+      tallies = reached.map(member => model_tally(samples, member, rival))
+      if tallies.any(tally => tally.in_favor > tally.against) { reached.add(rival) }
+    }
+  }
+
+  reached.has(Version { number: 0 })
+}
+
+fn model_list(versions: [Version]) -> Text {
+  var letters = versions.map(version => "{version}")
+  last = letters.pop() else ""
+  if letters.is_empty() { last } else { "{letters.join(", ")} or {last}" }
+}
+
 fn keys_for(sample: SampleBloc) -> Text {
   "bBloc\r{sample.members}\r{ranking_of(sample.places)}\r{if sample.is_absent { " " } else { "" }}"
 }
@@ -311,10 +330,78 @@ test "for any board that's typed in, the screen warns as a model does" (typed: [
     }
   }
 
-  var letters = first_versions(5).filter(one => model_could_win(samples, one)).map(one => "{one}")
-  last = letters.pop() else panic("some version can win")
-  expect shown.contains("doesn't matter: {last} beats every rival.") == letters.is_empty()
-  expect shown.contains("result: {letters.join(", ")} or {last} could win.") != letters.is_empty()
+  at_all = first_versions(5).filter(one => model_could_win(samples, one))
+  named = at_all.filter(one => model_could_replace_a(samples, one))
+  others = at_all.filter(one => not named.has(one))
+  expect shown.contains("result: {model_list(named)} could win.") == (named.size > 1)
+  expect shown.contains("matter: {model_list(named)} beats every rival.") == (at_all.size == 1)
+  expect shown.contains("matter: A is the standing text, and no rival beats it.")
+    == (named.size == 1 and not others.is_empty())
+  expect shown.contains("If another text") != others.is_empty()
+  expect shown.contains("were standing, {model_list(others)} could win too.") != others.is_empty()
+}
+
+// Returns the keys that enter some motions and blocs, and then select A.
+fn board(motions: Size, blocs: [(Int, Str)]) -> Text {
+  bloc_keys = blocs.map(((members, ranking)) => "bBloc\r{members}\r{ranking}\r").join("")
+  "mx\r".repeat(motions)
+    + bloc_keys
+    + (if blocs.is_empty() { "" } else { "\t\t" })
+    + up.repeat(motions)
+}
+
+const tied_pair = board(2, [(3, "A > B"), (3, "B > A")])
+const only_b_beats_a = board(3, [(3, "B > A > C"), (3, "C > B > A")])
+const c_ties_with_a = board(3, [(3, "C > B > A"), (2, "A > C > B"), (1, "B > A > C")])
+const both_beat_a = board(3, [(3, "B > C > A"), (3, "C > B > A")])
+
+// Returns whether the result is just these lines, both on the screen and in print.
+fn Trial.has_result(self, lines: [Str]) -> Bool {
+  @report_words().starts_with("Result {lines.join(" ")} Agenda")
+    and report.printed(@app.plan).contains("Result\n  {lines.join("\n  ")}\n\nAgenda")
+}
+
+test "a tie with the standing text doesn't make the order matter" {
+  expect after(tied_pair).has_result([
+    "A (x) wins.",
+    "The order of voting doesn't matter: A is the standing text, and no rival beats it.",
+    "If another text were standing, B could win too.",
+  ])
+
+  expect after(board(3, [])).has_result([
+    "A (x) wins.",
+    "Nobody is taking part, so every vote is a tie.",
+    "The order of voting doesn't matter: A is the standing text, and no rival beats it.",
+    "If another text were standing, B or C could win too.",
+  ])
+}
+
+test "the report follows when the chair changes the standing text" {
+  expect after("{tied_pair}{down}[").has_result([
+    "B (x) wins.",
+    "The order of voting doesn't matter: B is the standing text, and no rival beats it.",
+    "If another text were standing, A could win too.",
+  ])
+
+  expect after("{both_beat_a}d").has_result([
+    "B (x) wins.",
+    "The order of voting doesn't matter: B is the standing text, and no rival beats it.",
+    "If another text were standing, C could win too.",
+  ])
+}
+
+test "the list has just the versions that could win with this standing text" {
+  expect after(only_b_beats_a).has_result([
+    "B (x) wins.",
+    "The order of voting decides the result: A or B could win.",
+    "If another text were standing, C could win too.",
+  ])
+
+  expect after(c_ties_with_a)
+    .has_result(["C (x) wins.", "The order of voting decides the result: A, B or C could win."])
+
+  expect after(both_beat_a)
+    .has_result(["B (x) wins.", "The order of voting decides the result: B or C could win."])
 }
 
 test "? explains the keys, which do nothing until it's closed" {

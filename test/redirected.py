@@ -90,7 +90,10 @@ def check_large_board():
 
     outlasts = chains({one: {other for other in letters if one not in beaten[other]} for one in letters})
     could_win = re.search(r"decides the result: (.*) could win", report)[1]
-    assert re.findall(r"[A-Z]+", could_win) == [one for one in letters if outlasts[one] == set(letters)]
+    contenders = [one for one in letters if outlasts[one] == set(letters)]
+    named = [one for one in contenders if one == "A" or "A" in leads_to[one]]
+    assert re.findall(r"[A-Z]+", could_win) == named
+    assert ("If another text were standing" in report) == (named != contenders)
 
 
 def check_full_disk():
