@@ -1,7 +1,7 @@
 // The state of the interface, and what the chair can do to it. This knows nothing of the screen.
 import unicode
 import ./meeting { play }
-import ./orders { is_shut_out }
+import ./orders { contenders, is_shut_out }
 import ./outline { Move, has_same_versions }
 import ./plan { Plan }
 import ./ranking { Ranking }
@@ -152,12 +152,17 @@ pub fn App.make_winner(edit self) {
     or is_shut_out(@plan.blocs, @plan.outline.lines, (old self).selected_version())
 
   version = @selected_version()
-  if play(@plan.outline, @plan.blocs)?.winner == version {
-    return @notice.add("{version} already wins in this order.")
+  winner = play(@plan.outline, @plan.blocs)?.winner else panic("the outline is empty")
+  if winner == version { return @notice.add("{version} already wins in this order.") }
+  if not contenders(@plan.outline, winner, @plan.blocs).has(version) {
+    return @notice.add("{version} can't win in any order.")
   }
 
   var plan = copy @plan
-  if not plan.arrange_for(version) { return @notice.add("{version} can't win in any order.") }
+  if not plan.arrange_for(version) {
+    standing = @plan.outline.lines[0].version
+    return @notice.add("{version} can't win while {standing} is the standing text.")
+  }
 
   @adopt(plan)
   @select(version)

@@ -109,7 +109,7 @@ pub fn examine(outline: Outline, blocs: [Bloc]) -> Findings? {
 // same versions, under which it wins.
 pub proof fn each_named_version_can_win(outline: Outline, blocs: [Bloc], favorite: Version) {
   claim if examine(outline, blocs) returns some(found) and found.possible_winners.has(favorite) {
-    if winning_order(outline, favorite, blocs) returns answer {
+    if winning_order(outline, outline.lines[0].version, favorite, blocs) returns answer {
       answer is some(order)
         and has_same_versions(order, outline)
         and play(order, blocs)?.winner == favorite

@@ -15,7 +15,7 @@ table Hint    | scope: Scope | keys: Str       | word: Str        | meaning: Str
   rename      | :outline     | "e"             | "edit"           | "Change its title"
   reorder     | :outline     | "[ ]"           | "earlier, later" | "Move it past a rival, with its amendments"
   nest        | :outline     | "→ ←"           | "nest, unnest"   | "Make it amend the rival above, or move it out"
-  win         | :outline     | "w"             | "make win"       | "Rearrange the outline so that it wins, if it can"
+  win         | :outline     | "w"             | "make win"       | "Make it win, if it can with the same standing text"
   delete      | :outline     | "d"             | "delete"         | "Delete it, but keep its amendments"
   edit_bloc   | :blocs       | "e"             | "edit"           | "Change the selected bloc"
   resize      | :blocs       | "+ -"           | "members"        | "Add or remove one member"

@@ -62,19 +62,43 @@ pub fn successors(outline: Outline, first: Version, blocs: [Bloc]) -> Set<Versio
   })
 }
 
-// Returns an outline of the same versions under which `favorite` wins, if there is one. It's the
-// first motion, and each of the others amends a text that it can't beat, so every vote fails.
-pub fn winning_order(given: Outline, favorite: Version, blocs: [Bloc]) -> Outline? {
+// Returns versions that run from `first` to `favorite`, each of which beats the one before.
+fn succession(
+  outline: Outline,
+  first: Version,
+  favorite: Version,
+  blocs: [Bloc],
+) -> List<Version>? {
+  found = successors(outline, first, blocs).keys()
+  end = try found.find(favorite)
+
+  // The search found each version by way of an earlier one, so going back through it ends at
+  // `first`.
+  var chain: List<Version> = [favorite]
+  for earlier in reverse found[..end] {
+    if count_votes(blocs, chain[0], earlier).is_carried() { chain.insert(0, earlier) }
+  }
+
+  chain
+}
+
+// Returns an outline of the same versions that begins with `first` and elects `favorite`, if there
+// is one. Each motion beats the one before, and the last is the favorite. Each of the other
+// versions amends a text that it can't beat, so every amendment fails.
+pub fn winning_order(given: Outline, first: Version, favorite: Version, blocs: [Bloc]) -> Outline? {
   proved require times_listed(given.lines, favorite) > 0
 
   claim if result is some(order) { has_same_versions(order, given) }
   claim if result is some(order) { play(order, blocs)?.winner == favorite }
   claim if result is none { is_shut_out(blocs, given.lines, favorite) }
 
+  motions = try succession(given, first, favorite, blocs)
   var outline = Outline.new(), waiting = Deque<Version>()
-  var unplaced = Set.of(given.versions().filter(version => version != favorite))
-  outline.add(favorite)  // allow(slow-guard): the outline is empty.
-  waiting.push_back(favorite)
+  var unplaced = Set.of(given.versions().filter(version => not motions.has(version)))
+  for motion in motions {
+    outline.add(motion)  // allow(slow-guard): finding the motions took a pass for each anyway.
+    waiting.push_back(motion)
+  }
 
   // Going breadth first keeps the nesting shallow.
   while waiting.pop_front() is some(standing) {

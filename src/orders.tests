@@ -17,7 +17,7 @@ fn could_win(outline: Outline, blocs: [Bloc]) -> Set<Version> {
 
 test "any version in a circle at the top could win, but not one that they all beat" {
   expect could_win(outline_of("D A B C"), divided_board()) == Set.of([a, b, c])
-  expect winning_order(outline_of("A B C D"), d, divided_board()) is none
+  expect winning_order(outline_of("A B C D"), each(a, d), d, divided_board()) is none
 }
 
 test "a circle among the losers doesn't make the order matter" {
@@ -33,8 +33,13 @@ test "a tie at the top makes the order matter only if the standing text can be r
 }
 
 test "a winning order has another version remove the one that would beat the favorite" {
-  order = winning_order(outline_of("A B C D"), a, divided_board()) else panic("A can win")
+  order = winning_order(outline_of("A B C D"), a, a, divided_board()) else panic("A can win")
   expect written(order) == "A .B ..C .D"
+}
+
+test "a winning order has the standing text replaced by one that the favorite beats" {
+  order = winning_order(outline_of("A B C D"), a, b, divided_board()) else panic("B can win")
+  expect written(order) == "A .D C B"
 }
 
 // Adds the winner of every outline that begins with `start` and goes on with the unplaced versions.
@@ -70,12 +75,15 @@ test "each possible winner has a winning order" (
   samples: List<SampleBloc>,
 ) {
   blocs = blocs_of(samples) + if each(false, true) { divided_board() } else { [] }
-  named = contenders(outline_after(moves), winner_under(outline_after(moves), blocs), blocs)
+  given = outline_after(moves)
+  first = given.lines[0].version
+  named = could_win(given, blocs)
   for favorite in first_versions(5) {
-    found = winning_order(outline_after(moves), favorite, blocs)
+    found = winning_order(given, first, favorite, blocs)
     expect (found is not none) == named.has(favorite)
     if found is some(order) {
       expect winner_under(order, blocs) == favorite and order.versions() == first_versions(5)
+      expect order.first_motion() == first
     }
   }
 }

@@ -81,7 +81,8 @@ pub fn Plan.move(edit self, row: Size, move: Move) -> Bool {
   @outline.move(row, move)
 }
 
-// Rearranges the outline so that this version wins. Returns false if no outline would do.
+// Rearranges the outline so that this version wins, and keeps the first motion first. Returns false
+// if no such outline would do.
 pub fn Plan.arrange_for(edit self, favorite: Version) -> Bool {
   proved require times_listed(@outline.lines, favorite) > 0
 
@@ -93,7 +94,7 @@ pub fn Plan.arrange_for(edit self, favorite: Version) -> Bool {
     @outline == old @outline and is_shut_out(@blocs, @outline.lines, favorite)
   }
 
-  @outline = winning_order(@outline, favorite, @blocs) else return false
+  @outline = winning_order(@outline, @outline.lines[0].version, favorite, @blocs) else return false
   true
 }
 

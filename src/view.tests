@@ -1,5 +1,6 @@
 // A Session runs the view with no terminal.
-import ./helpers { SampleBloc, divided_samples, first_versions, model_tally, ranking_of, written }
+import ./helpers { SampleBloc, a, b, c, divided_samples, first_versions, model_tally, ranking_of }
+import ./helpers { written }
 import ./plan { Plan }
 import ./version { Version }
 
@@ -301,7 +302,7 @@ fn model_could_replace_a(samples: [SampleBloc], version: Version) -> Bool {
     }
   }
 
-  reached.has(Version { number: 0 })
+  reached.has(a)
 }
 
 fn model_list(versions: [Version]) -> Text {
@@ -402,6 +403,67 @@ test "the list has just the versions that could win with this standing text" {
 
   expect after(both_beat_a)
     .has_result(["B (x) wins.", "The order of voting decides the result: B or C could win."])
+}
+
+// Selects a version with the arrow keys, and presses w.
+fn Trial.press_w_on(edit self, version: Version) {
+  row = @app.plan.outline.row_of(version) else panic("{version} isn't in the outline")
+  @session.send_keys("{up.repeat(@app.plan.outline.lines.size)}{down.repeat(row)}w")
+  @render()
+}
+
+test "w elects a version that's on the list, and keeps the standing text" {
+  (keys, version) = each(
+    (only_b_beats_a, a),
+    (c_ties_with_a, a),
+    (c_ties_with_a, b),
+    (c_ties_with_a, c),
+    (both_beat_a, c),
+  )
+  var trial = after(keys)
+  trial.press_w_on(version)
+  expect trial.app.plan.outline.first_motion() == a and trial.screen.contains("{version} (x) wins.")
+}
+
+test "w says whether it's the standing text that stops a version" {
+  (keys, version, notice) = each(
+    (tied_pair, b, "B can't win while A is the standing text."),
+    ("{tied_pair}]", a, "A can't win while B is the standing text."),
+    (only_b_beats_a, c, "C can't win while A is the standing text."),
+    (both_beat_a, a, "A can't win in any order."),
+  )
+  var trial = after(keys)
+  trial.press_w_on(version)
+  expect trial.screen.contains(notice) and trial.app.plan == after(keys).app.plan
+}
+
+test "on the example, w goes no deeper than an amendment to an amendment" {
+  var trial = after("x")
+  for version in [each(first_versions(5)), each(first_versions(5))] {
+    trial.press_w_on(version)
+    plan = trial.app.plan
+    expect trial.screen.contains("{report.named(plan, version)} wins.")
+    expect plan.outline.first_motion() == a and plan.outline.lines.all(line => line.depth <= 2)
+  }
+}
+
+test "for any board that's typed in, w does as a model says" (typed: [SampleBloc; 3], choice: u8) {
+  samples = typed + if each(false, true) { divided_samples } else { [] }
+  var trial = after("mx\rmx\rax\rmx\rax\r{samples.map(keys_for).join("")}\t\t")
+  version = first_versions(5)[Int(choice) % 5]
+  trial.press_w_on(version)
+  if model_could_win(samples, version) and model_could_replace_a(samples, version) {
+    expect trial.screen.contains("{version} (x) wins.") and trial.outline().starts_with("A ")
+  } else {
+    obstacle = if model_could_win(samples, version) {
+      "while A is the standing text"
+    } else {
+      "in any order"
+    }
+
+    expect trial.screen.contains("{version} can't win {obstacle}.")
+      and trial.outline() == "A B .C D .E"
+  }
 }
 
 test "? explains the keys, which do nothing until it's closed" {
