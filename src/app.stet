@@ -1,7 +1,7 @@
 // The state of the interface, and what the chair can do to it. This knows nothing of the screen.
 import unicode
 import ./meeting { play }
-import ./orders { contenders, is_shut_out }
+import ./orders { cannot_win, contenders }
 import ./outline { Move, has_same_versions }
 import ./plan { Plan }
 import ./ranking { Ranking }
@@ -146,10 +146,11 @@ pub fn App.move_version(edit self, move: Move) {
 pub fn App.make_winner(edit self) {
   claim has_same_versions(@plan.outline, (old @plan).outline)
   claim identical(@plan.blocs, (old @plan).blocs)
+  claim @plan.outline.first_motion() == (old @plan).outline.first_motion()
 
-  // The version wins afterwards, unless no outline would do.
+  // The version wins afterwards, unless no outline with this first motion would do.
   claim play(@plan.outline, @plan.blocs)?.winner == (old self).selected_version()
-    or is_shut_out(@plan.blocs, @plan.outline.lines, (old self).selected_version())
+    or cannot_win(@plan.blocs, @plan.outline.lines, (old self).selected_version())
 
   version = @selected_version()
   winner = play(@plan.outline, @plan.blocs)?.winner else panic("the outline is empty")

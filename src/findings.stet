@@ -1,7 +1,8 @@
 // Everything that the report has to say about an outline, before it's put into words.
 import ./circles { Circle, find_circles, goes_round, is_real, shows_all_of }
 import ./meeting { Meeting, Vote, challenges, play }
-import ./orders { contenders, is_shut_out, no_order_elects_another, successors, winning_order }
+import ./orders { cannot_win, contenders, is_shut_out, no_order_elects_another }
+import ./orders { only_a_successor_wins, successors, winning_order }
 import ./outline { Outline, has_same_versions, times_listed }
 import ./version { Version }
 import ./voting { Bloc, beats, is_true_count }
@@ -58,23 +59,36 @@ pub fn examine(outline: Outline, blocs: [Bloc]) -> Findings? {
     }
   }
 
-  // No possible winner is left off the list.
+  // No contender is left off the lists, and the first list has just those that could succeed.
   claim if result is some(found) {
     every line in outline.lines {
-      found.possible_winners.has(line.version)
+      (found.possible_winners.has(line.version) or found.winners_under_other_text.has(line.version))
         == contenders(outline, found.meeting.winner, blocs).has(line.version)
     }
   }
 
-  // The list has only versions of this outline, once each, and none that's shut out.
+  claim if result is some(found) {
+    every version in found.winners_under_other_text {
+      not successors(outline, outline.lines[0].version, blocs).has(version)
+    }
+  }
+
+  // The lists have only versions of this outline, once each, and none that's ruled out.
   claim if result is some(found) {
     every version: Version {
-      found.possible_winners.count_of(version) <= times_listed(outline.lines, version)
+      found.possible_winners.count_of(version) + found.winners_under_other_text.count_of(version)
+        <= times_listed(outline.lines, version)
     }
   }
 
   claim if result is some(found) {
-    every version in found.possible_winners { not is_shut_out(blocs, outline.lines, version) }
+    every version in found.possible_winners { not cannot_win(blocs, outline.lines, version) }
+  }
+
+  claim if result is some(found) {
+    every version in found.winners_under_other_text {
+      not is_shut_out(blocs, outline.lines, version)
+    }
   }
 
   // Every circle is real, and if the majorities go round in any ring, each of its steps is shown.
@@ -106,10 +120,23 @@ pub fn examine(outline: Outline, blocs: [Bloc]) -> Findings? {
 }
 
 // Each version that's said to be able to win really can. `winning_order` finds it an outline of the
-// same versions, under which it wins.
+// same versions, with the same first motion, under which it wins.
 pub proof fn each_named_version_can_win(outline: Outline, blocs: [Bloc], favorite: Version) {
   claim if examine(outline, blocs) returns some(found) and found.possible_winners.has(favorite) {
     if winning_order(outline, outline.lines[0].version, favorite, blocs) returns answer {
+      answer is some(order)
+        and has_same_versions(order, outline)
+        and order.first_motion() == outline.first_motion()
+        and play(order, blocs)?.winner == favorite
+    }
+  }
+}
+
+// So can each that's said to need another standing text, once it's the standing text itself.
+pub proof fn each_other_version_can_win(outline: Outline, blocs: [Bloc], favorite: Version) {
+  claim if examine(outline, blocs) returns some(found)
+      and found.winners_under_other_text.has(favorite) {
+    if winning_order(outline, favorite, favorite, blocs) returns answer {
       answer is some(order)
         and has_same_versions(order, outline)
         and play(order, blocs)?.winner == favorite
@@ -117,16 +144,25 @@ pub proof fn each_named_version_can_win(outline: Outline, blocs: [Bloc], favorit
   }
 }
 
-// Each version that wins under some outline of the same versions is named.
+// Each version that wins under some outline of the same versions is named. If that outline has the
+// same first motion, it's on the first list, and isn't said to need another standing text.
 pub proof fn each_winner_is_named(outline: Outline, other: Outline, blocs: [Bloc]) {
   require has_same_versions(outline, other)
 
   claim if examine(outline, blocs) returns some(found)
       and play(other, blocs) returns some(meeting) {
+    found.possible_winners.has(meeting.winner) or found.winners_under_other_text.has(meeting.winner)
+  }
+
+  claim if other.first_motion() == outline.first_motion()
+      and examine(outline, blocs) returns some(found)
+      and play(other, blocs) returns some(meeting) {
     found.possible_winners.has(meeting.winner)
+      and not found.winners_under_other_text.has(meeting.winner)
   }
 
   no_order_elects_another(outline, other, blocs)
+  only_a_successor_wins(outline, other, blocs)
 }
 
 // The chair is warned when the list has two or more. That's just when another version is on it.
@@ -135,4 +171,37 @@ pub proof fn warning_means_another_could_win(outline: Outline, blocs: [Bloc]) {
     (found.possible_winners.size > 1)
       == any version in found.possible_winners { version != found.meeting.winner }
   }
+
+  each_winner_is_named(outline, outline, blocs)
+}
+
+// When she isn't warned, no rival beats the winner, and one only ties with it if it's the standing
+// text.
+pub proof fn reassurance_is_true(outline: Outline, blocs: [Bloc], rival: Version) {
+  require times_listed(outline.lines, rival) > 0
+
+  claim if examine(outline, blocs) returns some(found) and found.possible_winners.size <= 1 {
+    winner = found.meeting.winner
+    rival == winner
+      or beats(blocs, winner, rival)
+      or outline.first_motion() == winner and not beats(blocs, rival, winner)
+  }
+
+  each_winner_is_named(outline, outline, blocs)
+  only_a_successor_wins(outline, outline, blocs)
+  warning_means_another_could_win(outline, blocs)
+  found = examine(outline, blocs) else return
+  if found.possible_winners.size > 1 { return }
+  (first, winner) = (outline.lines[0].version, found.meeting.winner)
+  (could_win, could_stand) = (contenders(outline, winner, blocs), successors(outline, first, blocs))
+  prove could_win.has(winner) and could_stand.has(winner)
+  prove every line in outline.lines {
+    if could_win.has(line.version) and could_stand.has(line.version) { line.version == winner }
+  }
+
+  prove any line in outline.lines { line.version == rival }
+  if rival == winner or beats(blocs, winner, rival) { return }
+  prove could_win.has(rival) and not could_stand.has(rival)
+  prove not beats(blocs, rival, winner) and not beats(blocs, rival, first)
+  prove could_win.has(first)
 }

@@ -4,7 +4,10 @@ part proofs/orders
 import graph
 import ./meeting { dominates_part, is_dominant, lists_any_of, play }
 import ./outline { Line, Outline, has_same_versions, times_listed }
-import ./procedure { has_only_weak_amendments, weak_amendments_fail }
+import ./procedure {
+  has_only_weak_amendments, is_rising, is_unbeaten, last_motion_wins, motions_of,
+}
+import ./procedure { survivor, unbeaten_group_stands }
 import ./version { Version }
 import ./voting { Bloc, beats, count_votes }
 
@@ -15,8 +18,23 @@ pub spec fn is_shut_out(blocs: [Bloc], lines: [Line], version: Version) -> Bool 
   }
 }
 
-// Returns the versions that win under some outline, given the winner under one. They're the
-// smallest group whose members all beat every outsider, which is known as the Smith set.
+// The version is outside some group that has `first` in it and that no outsider beats, so no
+// outline that begins with `first` can elect it.
+pub spec fn is_held_off(blocs: [Bloc], lines: [Line], first: Version, version: Version) -> Bool {
+  any group: Set<Version> {
+    is_unbeaten(blocs, lines, group) and group.has(first) and not group.has(version)
+  }
+}
+
+// No outline with the same first motion can elect the version, as `cannot_win_is_true` shows.
+pub spec fn cannot_win(blocs: [Bloc], lines: [Line], version: Version) -> Bool {
+  is_shut_out(blocs, lines, version)
+    or lines.size > 0 and is_held_off(blocs, lines, lines[0].version, version)
+}
+
+// Returns the versions that win under some outline with any first motion, given the winner under
+// one. They're the smallest group whose members all beat every outsider, which is known as the
+// Smith set.
 pub fn contenders(outline: Outline, winner: Version, blocs: [Bloc]) -> Set<Version> {
   claim result.has(winner)
   claim is_dominant(blocs, outline.lines, result)
@@ -56,10 +74,41 @@ pub proof fn no_order_elects_another(outline: Outline, other: Outline, blocs: [B
 // Returns the first motion, and each version that could take its place after some run of votes. A
 // tie keeps the standing text, so each step has to be an outright majority.
 pub fn successors(outline: Outline, first: Version, blocs: [Bloc]) -> Set<Version> {
+  claim result.has(first) and is_unbeaten(blocs, outline.lines, result)
+  claim is_search_from(blocs, outline.lines, first, result.keys())
+  claim every version in result { not is_held_off(blocs, outline.lines, first, version) }
+
   versions = outline.lines.map(line => line.version)
-  graph.reachable([first], standing => {
+  found = graph.reachable([first], standing => {
     versions.filter(rival => count_votes(blocs, rival, standing).is_carried())
   })
+
+  prove every line in outline.lines { versions.has(line.version) }
+  prove every member in found {
+    every rival in versions { found.has(rival) or not beats(blocs, rival, member) }
+  }
+
+  prove is_search_from(blocs, outline.lines, first, found.keys())
+  prove every group: Set<Version> {
+    if is_unbeaten(blocs, outline.lines, group) and group.has(first) {
+      every member in found.keys() { group.has(member) }
+    }
+  } by {
+    stays_unbeaten(blocs, outline.lines, first, group, found.keys())
+  }
+
+  found
+}
+
+// However the same versions are nested and ordered, the winner is a successor of the first motion.
+pub proof fn only_a_successor_wins(outline: Outline, other: Outline, blocs: [Bloc]) {
+  require has_same_versions(outline, other)
+
+  claim if other.first_motion() is some(first) and play(other, blocs) is some(meeting) {
+    successors(outline, first, blocs).has(meeting.winner)
+  }
+
+  unbeaten_group_stands_in(blocs, outline.lines, other.lines)
 }
 
 // Returns versions that run from `first` to `favorite`, each of which beats the one before.
@@ -69,14 +118,34 @@ fn succession(
   favorite: Version,
   blocs: [Bloc],
 ) -> List<Version>? {
+  proved require times_listed(outline.lines, first) > 0
+
+  claim if result is none { is_held_off(blocs, outline.lines, first, favorite) }
+  claim if result is some(chain) { chain.first() == first and chain.last() == favorite }
+  claim if result is some(chain) { is_rising(blocs, chain) }
+  claim if result is some(chain) {
+    every version: Version {
+      chain.count_of(version) <= times_listed(outline.lines, version)
+    }
+  }
+
   found = successors(outline, first, blocs).keys()
   end = try found.find(favorite)
+  prove found[0] == first
+  prove every at in 1..found.size { found[at] != first }
+  prove every version: Version { found.count_of(version) <= 1 }
+  prove every version in found { times_listed(outline.lines, version) > 0 }
 
   // The search found each version by way of an earlier one, so going back through it ends at
   // `first`.
   var chain: List<Version> = [favorite]
-  for earlier in reverse found[..end] {
-    if count_votes(blocs, chain[0], earlier).is_carried() { chain.insert(0, earlier) }
+  for at in reverse 0..end {
+    invariant chain.last() == favorite and is_rising(blocs, chain)
+    invariant chain[0] == first or any earlier in 0..at { beats(blocs, chain[0], found[earlier]) }
+    invariant if at > 0 { chain[0] != first }
+    invariant every version: Version { chain.count_of(version) <= found[at..].count_of(version) }
+
+    if count_votes(blocs, chain[0], found[at]).is_carried() { chain.insert(0, found[at]) }
   }
 
   chain
@@ -86,24 +155,59 @@ fn succession(
 // is one. Each motion beats the one before, and the last is the favorite. Each of the other
 // versions amends a text that it can't beat, so every amendment fails.
 pub fn winning_order(given: Outline, first: Version, favorite: Version, blocs: [Bloc]) -> Outline? {
-  proved require times_listed(given.lines, favorite) > 0
+  proved require times_listed(given.lines, first) > 0
 
   claim if result is some(order) { has_same_versions(order, given) }
+  claim if result is some(order) { order.first_motion() == first }
   claim if result is some(order) { play(order, blocs)?.winner == favorite }
-  claim if result is none { is_shut_out(blocs, given.lines, favorite) }
+  claim if result is none {
+    is_shut_out(blocs, given.lines, favorite) or is_held_off(blocs, given.lines, first, favorite)
+  }
 
   motions = try succession(given, first, favorite, blocs)
-  var outline = Outline.new(), waiting = Deque<Version>()
-  var unplaced = Set.of(given.versions().filter(version => not motions.has(version)))
-  for motion in motions {
-    outline.add(motion)  // allow(slow-guard): finding the motions took a pass for each anyway.
-    waiting.push_back(motion)
+  (outline, unplaced) = with_weak_amendments(given, motions, blocs)
+  proof last_motion_wins(blocs, outline.lines)
+
+  // Any versions that are left beat all those that were placed.
+  prove if not unplaced.is_empty() { lists_any_of(given.lines, unplaced) } by {
+    prove unplaced.has(unplaced.keys()[0])
+    prove times_listed(given.lines, unplaced.keys()[0]) > 0
   }
+
+  prove motions.has(favorite) and not unplaced.has(favorite)
+  if unplaced.is_empty() { outline } else { none }
+}
+
+// Returns an outline of these motions, in which each other version amends a text that it can't
+// beat. Also returns the versions that have no such place.
+fn with_weak_amendments(
+  given: Outline,
+  motions: [Version],
+  blocs: [Bloc],
+) -> (Outline, Set<Version>) {
+  proved require motions.size > 0
+  proved require every version: Version {
+    motions.count_of(version) <= times_listed(given.lines, version)
+  }
+
+  claim is_safe_for(blocs, result.0.lines, motions)
+  claim is_dominant(blocs, given.lines, result.1)
+  claim every motion in motions { not result.1.has(motion) }
+  claim every version: Version {
+    times_listed(given.lines, version)
+      == times_listed(result.0.lines, version) + Int(result.1.has(version))
+  }
+
+  var outline = only_motions(motions), waiting = Deque<Version>()
+  var unplaced = all_but(given, motions)
+  for motion in motions { waiting.push_back(motion) }
+  prove waiting.items() == motions
 
   // Going breadth first keeps the nesting shallow.
   while waiting.pop_front() is some(standing) {
-    invariant is_safe_for(blocs, outline.lines, favorite)
+    invariant is_safe_for(blocs, outline.lines, motions)
     invariant beats_all_but(blocs, given.lines, unplaced, waiting.items())
+    invariant every version in unplaced { not motions.has(version) }
     invariant every version: Version {
       times_listed(given.lines, version)
         == times_listed(outline.lines, version) + Int(unplaced.has(version))
@@ -112,7 +216,7 @@ pub fn winning_order(given: Outline, first: Version, favorite: Version, blocs: [
     row = outline.row_of(standing) else panic("a version is placed before it waits")
     var stronger = Set<Version>()
     for rival in unplaced {
-      invariant is_safe_for(blocs, outline.lines, favorite)
+      invariant is_safe_for(blocs, outline.lines, motions)
       invariant beats_all_but(blocs, given.lines, unplaced, [standing] + waiting.items())
       invariant row < outline.lines.size and outline.lines[row].version == standing
       invariant every version: Version {
@@ -138,19 +242,52 @@ pub fn winning_order(given: Outline, first: Version, favorite: Version, blocs: [
       }
     }
 
+    proof one_more_met(blocs, given.lines, unplaced, stronger, standing, waiting.items())
     unplaced = stronger
   }
 
-  proof weak_amendments_fail(blocs, outline.lines)
+  (outline, unplaced)
+}
 
-  // Nothing is waiting now, so any versions that are left beat all those that were placed.
-  prove if not unplaced.is_empty() { lists_any_of(given.lines, unplaced) } by {
-    prove unplaced.has(unplaced.keys()[0])
-    prove times_listed(given.lines, unplaced.keys()[0]) > 0
+fn only_motions(motions: [Version]) -> Outline {
+  proved require every version: Version { motions.count_of(version) <= 1 }
+
+  claim every line in result.lines { line.depth == 0 }
+  claim motions_of(result.lines) == motions
+  claim every version: Version {
+    times_listed(result.lines, version) == motions.count_of(version)
   }
 
-  prove is_dominant(blocs, given.lines, unplaced) and not unplaced.has(favorite)
-  if unplaced.is_empty() { outline } else { none }
+  var outline = Outline.new()
+  for at, motion in motions {
+    invariant every line in outline.lines { line.depth == 0 }
+    invariant motions_of(outline.lines) == motions[..at]
+    invariant every version: Version {
+      times_listed(outline.lines, version) == motions[..at].count_of(version)
+    }
+
+    outline.add(motion)  // allow(slow-guard): finding the motions took a pass for each anyway.
+  }
+
+  outline
+}
+
+fn all_but(outline: Outline, taken: [Version]) -> Set<Version> {
+  claim every version: Version {
+    result.has(version) == (times_listed(outline.lines, version) > 0 and not taken.has(version))
+  }
+
+  versions = outline.versions()
+  others = versions.filter(version => not taken.has(version))
+  prove every version: Version {
+    others.has(version) == (versions.has(version) and not taken.has(version))
+  }
+
+  prove every version: Version {
+    versions.has(version) == (times_listed(outline.lines, version) > 0)
+  }
+
+  Set.of(others)
 }
 
 // A version that's shut out loses under every outline of the same versions.
@@ -165,4 +302,17 @@ pub proof fn shut_out_never_wins(
   claim play(other, blocs)?.winner != version
 
   dominates_part(blocs, outline.lines, other.lines)
+}
+
+pub proof fn cannot_win_is_true(outline: Outline, other: Outline, blocs: [Bloc], version: Version) {
+  require has_same_versions(outline, other) and other.first_motion() == outline.first_motion()
+  require cannot_win(blocs, outline.lines, version)
+
+  claim play(other, blocs)?.winner != version
+
+  if is_shut_out(blocs, outline.lines, version) {
+    shut_out_never_wins(outline, other, blocs, version)
+  } else {
+    unbeaten_group_stands_in(blocs, outline.lines, other.lines)
+  }
 }

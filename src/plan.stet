@@ -1,6 +1,6 @@
 // All that the chair has entered: the versions, their outline and the blocs.
 import ./meeting { play }
-import ./orders { is_shut_out, winning_order }
+import ./orders { cannot_win, winning_order }
 import ./outline { Move, Outline, has_same_versions, times_listed }
 import ./ranking { Ranking }
 import ./version { Version }
@@ -88,10 +88,11 @@ pub fn Plan.arrange_for(edit self, favorite: Version) -> Bool {
 
   claim identical(self, Plan { ..old self, outline: @outline })
   claim has_same_versions(@outline, old @outline)
+  claim @outline.first_motion() == (old @outline).first_motion()
   claim if result {
     play(@outline, @blocs)?.winner == favorite
   } else {
-    @outline == old @outline and is_shut_out(@blocs, @outline.lines, favorite)
+    @outline == old @outline and cannot_win(@blocs, @outline.lines, favorite)
   }
 
   @outline = winning_order(@outline, @outline.lines[0].version, favorite, @blocs) else return false

@@ -85,30 +85,71 @@ pub proof fn first_motion_stands_unless_beaten(blocs: [Bloc], lines: [Line]) {
   }
 }
 
-// There's one motion, and no amendment beats the text that it amends.
-pub spec fn has_only_weak_amendments(blocs: [Bloc], lines: [Line]) -> Bool {
-  lines.size > 0
-    and (every row in 1..lines.size { lines[row].depth > lines[0].depth })
-    and every row in 0..lines.size {
-      every parent in 0..row {
-        if amends(lines, row, parent) {
-          not beats(blocs, lines[row].version, lines[parent].version)
-        }
-      }
+// No listed version that's outside the group beats a member.
+pub spec fn is_unbeaten(blocs: [Bloc], lines: [Line], group: Set<Version>) -> Bool {
+  every member in group {
+    every line in lines {
+      group.has(line.version) or not beats(blocs, line.version, member)
     }
+  }
 }
 
-// Every vote then fails, so the motion wins.
-pub proof fn weak_amendments_fail(blocs: [Bloc], lines: [Line]) {
-  require has_only_weak_amendments(blocs, lines)
+// So if the first motion is a member, only another member can ever take its place.
+pub proof fn unbeaten_group_stands(blocs: [Bloc], lines: [Line], group: Set<Version>) {
+  require lines.size > 0 and group.has(lines[0].version) and is_unbeaten(blocs, lines, group)
   decreases lines.size
 
-  claim survivor(blocs, lines) == lines[0].version
+  claim survivor(blocs, lines) is some(winner) and group.has(winner)
 
   if lines.size > 1 {
-    put = next_put(lines)
+    unbeaten_group_stands(blocs, after_vote(blocs, lines, next_put(lines)), group)
+  }
+}
+
+pub spec fn motions_of(lines: [Line]) -> [Version] {
+  lines.filter(line => line.depth == 0).map(line => line.version)
+}
+
+// Each version beats the one before it.
+pub spec fn is_rising(blocs: [Bloc], versions: [Version]) -> Bool {
+  every at in 1..versions.size { beats(blocs, versions[at], versions[at - 1]) }
+}
+
+// It begins with a motion, and no amendment beats the text that it amends.
+pub spec fn has_only_weak_amendments(blocs: [Bloc], lines: [Line]) -> Bool {
+  lines.size > 0 and lines[0].depth == 0 and every row in 0..lines.size {
+    every parent in 0..row {
+      if amends(lines, row, parent) { not beats(blocs, lines[row].version, lines[parent].version) }
+    }
+  }
+}
+
+// Every amendment then fails. So if each motion beats the one before, the last one wins.
+pub proof fn last_motion_wins(blocs: [Bloc], lines: [Line]) {
+  require has_only_weak_amendments(blocs, lines) and is_rising(blocs, motions_of(lines))
+  decreases lines.size
+
+  claim survivor(blocs, lines) == motions_of(lines).last()
+
+  if lines.size <= 1 { return }
+  put = next_put(lines)
+  if lines[put].depth == 0 {
+    prove put == 1
+    prove motions_of(lines) == [lines[0].version] + motions_of(lines[1..])
+    prove motions_of(lines[1..]) == [lines[1].version] + motions_of(lines[2..])
+    prove beats(blocs, lines[1].version, lines[0].version)
+    prove after_vote(blocs, lines, put) == lines[1..]
+    prove every row in 0..lines.size - 1 {
+      every parent in 0..row {
+        if amends(lines[1..], row, parent) { amends(lines, row + 1, parent + 1) }
+      }
+    }
+
+    last_motion_wins(blocs, lines[1..])
+  } else {
     prove amends(lines, put, put - 1)
     rest = lines.without(put)
+    prove motions_of(rest) == motions_of(lines)
     prove every row in 0..rest.size {
       every parent in 0..row {
         if amends(rest, row, parent) {
@@ -117,6 +158,6 @@ pub proof fn weak_amendments_fail(blocs: [Bloc], lines: [Line]) {
       }
     }
 
-    weak_amendments_fail(blocs, rest)
+    last_motion_wins(blocs, rest)
   }
 }

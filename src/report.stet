@@ -26,6 +26,10 @@ pub fn report(plan: Plan) -> List<Paragraph> {
     says(result, order_verdict(found).text)
   }
 
+  claim if examine(plan.outline, plan.blocs) is some(found) and plan.outline.lines.size > 1 {
+    found.winners_under_other_text.is_empty() or says(result, other_text_sentence(found))
+  }
+
   claim if examine(plan.outline, plan.blocs) is some(found) {
     every circle in found.circles { says(result, describe_circle(circle).text) }
   }
@@ -80,6 +84,10 @@ fn joined(sections: [List<Paragraph>]) -> List<Paragraph> {
 
 fn result_paragraphs(plan: Plan, found: Findings) -> List<Paragraph> {
   claim if not found.challenges.is_empty() { says(result, order_verdict(found).text) }
+  claim if not found.challenges.is_empty() {
+    found.winners_under_other_text.is_empty() or says(result, other_text_sentence(found))
+  }
+
   claim if not found.challenges.is_empty() {
     every upset in found.upsets { says(result, upset_sentence(plan, upset)) }
   }

@@ -18,9 +18,51 @@ proof fn stays_inside(blocs: [Bloc], lines: [Line], group: Set<Version>, found: 
   if found.size > 0 { stays_inside(blocs, lines, group, found[..found.size - 1]) }
 }
 
-// The favorite is the only motion, and every vote would fail.
-spec fn is_safe_for(blocs: [Bloc], lines: [Line], favorite: Version) -> Bool {
-  has_only_weak_amendments(blocs, lines) and lines[0].version == favorite
+// Each version that was found is `first`, or beats one that was found before it.
+spec fn is_search_from(blocs: [Bloc], lines: [Line], first: Version, found: [Version]) -> Bool {
+  every at, version in found {
+    version == first
+      or times_listed(lines, version) > 0
+        and any earlier in 0..at { beats(blocs, version, found[earlier]) }
+  }
+}
+
+// Such a search can't leave a group that no outsider beats.
+proof fn stays_unbeaten(
+  blocs: [Bloc],
+  lines: [Line],
+  first: Version,
+  group: Set<Version>,
+  found: [Version],
+) {
+  require is_unbeaten(blocs, lines, group) and group.has(first)
+  require is_search_from(blocs, lines, first, found)
+  decreases found.size
+
+  claim every version in found { group.has(version) }
+
+  if found.size > 0 {
+    stays_unbeaten(blocs, lines, first, group, found[..found.size - 1])
+  }
+}
+
+// A group that's unbeaten among `lines` keeps the standing text in any outline of their versions.
+proof fn unbeaten_group_stands_in(blocs: [Bloc], lines: [Line], other: [Line]) {
+  require every version: Version { times_listed(other, version) <= times_listed(lines, version) }
+
+  claim every group: Set<Version> {
+    if is_unbeaten(blocs, lines, group) and other.size > 0 and group.has(other[0].version) {
+      survivor(blocs, other) is some(winner) and group.has(winner)
+    }
+  } by {
+    prove is_unbeaten(blocs, other, group)
+    unbeaten_group_stands(blocs, other, group)
+  }
+}
+
+// The outline has these motions, and every amendment would fail.
+spec fn is_safe_for(blocs: [Bloc], lines: [Line], motions: [Version]) -> Bool {
+  has_only_weak_amendments(blocs, lines) and motions_of(lines) == motions
 }
 
 // Each member of the group beats every outsider, except perhaps those that it hasn't met yet.
@@ -30,6 +72,22 @@ spec fn beats_all_but(blocs: [Bloc], lines: [Line], group: Set<Version>, unmet: 
       group.has(line.version) or unmet.has(line.version) or beats(blocs, member, line.version)
     }
   }
+}
+
+// Once the group has met `standing`, those that beat it are left, and the rest are yet to be met.
+proof fn one_more_met(
+  blocs: [Bloc],
+  lines: [Line],
+  group: Set<Version>,
+  stronger: Set<Version>,
+  standing: Version,
+  unmet: [Version],
+) {
+  require beats_all_but(blocs, lines, group, [standing] + unmet)
+  require every version in group { stronger.has(version) or unmet.has(version) }
+  require every one in stronger { group.has(one) and beats(blocs, one, standing) }
+
+  claim beats_all_but(blocs, lines, stronger, unmet)
 }
 
 // A line that goes at `end`, after all that's nested in `amended`, amends only that one, and
@@ -51,4 +109,8 @@ proof fn weak_amendment_added(
     blocs,
     lines[..end] + [Line { version: rival, depth: lines[amended].depth + 1 }] + lines[end..],
   )
+
+  claim motions_of(
+    lines[..end] + [Line { version: rival, depth: lines[amended].depth + 1 }] + lines[end..]
+  ) == motions_of(lines)
 }
