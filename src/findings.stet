@@ -105,6 +105,11 @@ pub fn examine(outline: Outline, blocs: [Bloc]) -> Findings? {
   meeting = try play(outline, blocs)
   versions = outline.versions()
   against_winner = challenges(versions, meeting.winner, blocs)
+  prove every line in outline.lines { versions.has(line.version) }
+  prove every version in versions {
+    version == meeting.winner or against_winner.map(vote => vote.proposed).has(version)
+  }
+
   could_win = contenders(outline, meeting.winner, blocs)
   could_stand = successors(outline, outline.lines[0].version, blocs)
   Findings {
@@ -189,7 +194,6 @@ pub proof fn reassurance_is_true(outline: Outline, blocs: [Bloc], rival: Version
 
   each_winner_is_named(outline, outline, blocs)
   only_a_successor_wins(outline, outline, blocs)
-  warning_means_another_could_win(outline, blocs)
   found = examine(outline, blocs) else return
   if found.possible_winners.size > 1 { return }
   (first, winner) = (outline.lines[0].version, found.meeting.winner)

@@ -60,7 +60,7 @@ pub fn contenders(outline: Outline, winner: Version, blocs: [Bloc]) -> Set<Versi
   found
 }
 
-// However the same versions are nested and ordered, the winner is one of those that were named.
+// However the same versions are nested and ordered, the winner is one of the contenders.
 pub proof fn no_order_elects_another(outline: Outline, other: Outline, blocs: [Bloc]) {
   require has_same_versions(outline, other)
 
@@ -132,7 +132,6 @@ fn succession(
   found = successors(outline, first, blocs).keys()
   end = try found.find(favorite)
   prove found[0] == first
-  prove every at in 1..found.size { found[at] != first }
   prove every version: Version { found.count_of(version) <= 1 }
   prove every version in found { times_listed(outline.lines, version) > 0 }
 
@@ -260,11 +259,7 @@ fn only_motions(motions: [Version]) -> Outline {
 
   var outline = Outline.new()
   for at, motion in motions {
-    invariant every line in outline.lines { line.depth == 0 }
     invariant motions_of(outline.lines) == motions[..at]
-    invariant every version: Version {
-      times_listed(outline.lines, version) == motions[..at].count_of(version)
-    }
 
     outline.add(motion)  // allow(slow-guard): finding the motions took a pass for each anyway.
   }
@@ -277,17 +272,7 @@ fn all_but(outline: Outline, taken: [Version]) -> Set<Version> {
     result.has(version) == (times_listed(outline.lines, version) > 0 and not taken.has(version))
   }
 
-  versions = outline.versions()
-  others = versions.filter(version => not taken.has(version))
-  prove every version: Version {
-    others.has(version) == (versions.has(version) and not taken.has(version))
-  }
-
-  prove every version: Version {
-    versions.has(version) == (times_listed(outline.lines, version) > 0)
-  }
-
-  Set.of(others)
+  Set.of(outline.versions().filter(version => not taken.has(version)))
 }
 
 // A version that's shut out loses under every outline of the same versions.

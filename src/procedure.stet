@@ -134,16 +134,10 @@ pub proof fn last_motion_wins(blocs: [Bloc], lines: [Line]) {
   if lines.size <= 1 { return }
   put = next_put(lines)
   if lines[put].depth == 0 {
+    // The second motion is put, and carries.
     prove put == 1
     prove motions_of(lines) == [lines[0].version] + motions_of(lines[1..])
     prove motions_of(lines[1..]) == [lines[1].version] + motions_of(lines[2..])
-    prove beats(blocs, lines[1].version, lines[0].version)
-    prove after_vote(blocs, lines, put) == lines[1..]
-    prove every row in 0..lines.size - 1 {
-      every parent in 0..row {
-        if amends(lines[1..], row, parent) { amends(lines, row + 1, parent + 1) }
-      }
-    }
 
     last_motion_wins(blocs, lines[1..])
   } else {
