@@ -155,12 +155,13 @@ pub fn App.make_winner(edit self) {
   version = @selected_version()
   winner = play(@plan.outline, @plan.blocs)?.winner else panic("the outline is empty")
   if winner == version { return @notice.add("{version} already wins in this order.") }
-  if not contenders(@plan.outline, winner, @plan.blocs).has(version) {
-    return @notice.add("{version} can't win in any order.")
-  }
 
   var plan = copy @plan
   if not plan.arrange_for(version) {
+    if not contenders(@plan.outline, winner, @plan.blocs).has(version) {
+      return @notice.add("{version} can't win in any order.")
+    }
+
     standing = @plan.outline.lines[0].version
     return @notice.add("{version} can't win while {standing} is the standing text.")
   }
