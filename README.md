@@ -19,13 +19,18 @@ Press `x` for an example, whose report begins:
 | Where | Keys |
 |-|-|
 | Anywhere | `m` adds a motion, `b` adds a bloc, Tab goes to the next panel, `u` undoes, `?` helps and `q` quits |
-| Outline | ↑ ↓ select, `a` adds an amendment, `e` renames, `[` `]` reorder, → ← nest and unnest, `d` deletes, and `w` rearranges the outline so that the selected version wins |
+| Outline | ↑ ↓ select, `a` adds an amendment, `e` renames, `[` `]` reorder, → ← nest and unnest, `d` deletes, and `w` rearranges the outline so that the selected version wins, with the same first motion |
 | Blocs | ↑ ↓ select, `e` edits, `+` `-` change the size, Space marks a bloc absent or present, and `d` deletes |
 | Report | ↑ ↓, Page Up and Page Down scroll |
 
 The first motion is the standing text, so list the current policy first if keeping it is an option.
 Lines are put from the top down, each after its own amendments are settled. So the example's E is put
 against D, and whichever survives is put against the text that stands by then.
+
+Another order is any outline of the same versions, of any depth, that has the same first motion. So
+the "could win" list and `w` leave the standing text where it is. A board with no policy yet may put
+any version first, so the report also names those that would need that, as in "If another text were
+standing, B could win too." To try one, move it to the top yourself.
 
 On the screen, a line that's more than five deep has its depth as a number, as in `17 └ R`.
 
@@ -42,17 +47,21 @@ abstains between equals. Nothing is kept between runs.
   exactly once.
 - The winner is compared with every rival. Each that would beat it head to head is found, with the
   right count, and each that's found does beat it.
-- A version is on the "could win" list if some outline of the same versions elects it, and only then.
-  Those outlines may have any first motion and any depth. The report says that the order decides just
-  when a version besides the winner is on the list. One that beats every other wins under any outline.
-- After `w`, the outline has the same versions and the blocs are as they were. The selected version
-  then wins, unless no outline would elect it.
+- A version is on the "could win" list if some outline of the same versions, with the same first
+  motion, elects it, and only then. Those outlines may have any depth. The report says that the order
+  decides just when a version besides the winner is on the list. Otherwise no rival beats the winner,
+  and one ties with it only if the winner is the standing text. A version that beats every other wins
+  under any outline.
+- A version is said to need another standing text if some outline elects it but none with this first
+  motion does, and only then.
+- After `w`, the outline has the same versions and the same first motion, and the blocs are as they
+  were. The selected version then wins, unless no outline with that first motion would elect it.
 - Adding, moving or deleting a line never loses another version or lists one twice. A deleted version
   leaves every ranking, and the others keep their places there.
 - Each version in the outline has a title, and a ranking names only versions in the outline.
 - The report has a paragraph for each version that would beat the winner, for each circle and, if
-  there's a rival, for the verdict on the order. The report that the screen draws from is always the
-  one for the current outline and blocs.
+  there's a rival, for the verdict on the order and for any versions that need another standing text.
+  The report that the screen draws from is always the one for the current outline and blocs.
 
 These proofs are about the results that the program works out. Reading what's typed, and putting the
 results into words, are only tested. Nor do the proofs rule out a panic or a hang.
@@ -66,11 +75,13 @@ checks never fail is only tested.
 ## What's only tested
 - Reading a title, a name, a size or a ranking from what's typed or pasted.
 - The report's words, letters and numbers, including which version it names as the winner. For
-  generated boards, the "would beat" lines and the "could win" list on the screen, and the counts in
-  the printed circles, are compared with a slow model.
+  generated boards, the "would beat" lines, the verdict on the order and the line about another
+  standing text on the screen, and the counts in the printed circles, are compared with a slow model.
+- What `w` says, that it changes nothing when the version can't win, and how deep it nests.
 - That the report shows the agenda and each rival's count against the winner, and says nothing more.
 - That a circle never passes through a version twice.
 - Where a line goes when it's moved, and that it takes its amendments along.
+- That each line of the outline can be read at 80 columns, however deep it is.
 - The screen, undo, printing and the keys, including that a key acts on the selected line or bloc.
 
 A script enters 60 versions and 40 blocs into the built program, and works out the counts, the circles

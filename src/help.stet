@@ -15,7 +15,7 @@ table Hint    | scope: Scope | keys: Str       | word: Str        | meaning: Str
   rename      | :outline     | "e"             | "edit"           | "Change its title"
   reorder     | :outline     | "[ ]"           | "earlier, later" | "Move it past a rival, with its amendments"
   nest        | :outline     | "→ ←"           | "nest, unnest"   | "Make it amend the rival above, or move it out"
-  win         | :outline     | "w"             | "make win"       | "Make it win, if it can with the same standing text"
+  win         | :outline     | "w"             | "make win"       | "Make it win, if it can with the same first motion"
   delete      | :outline     | "d"             | "delete"         | "Delete it, but keep its amendments"
   edit_bloc   | :blocs       | "e"             | "edit"           | "Change the selected bloc"
   resize      | :blocs       | "+ -"           | "members"        | "Add or remove one member"
@@ -33,7 +33,7 @@ table Hint    | scope: Scope | keys: Str       | word: Str        | meaning: Str
 const key_style = Style { color: :cyan, bold: true }
 
 const procedure = """
-  The first motion is the standing text. Lines are put from the top down, each after its own amendments are settled. A tie keeps the standing text. Select a line or a bloc with ↑ and ↓.
+  The first motion is the standing text, and other orders keep it first. Lines are put from the top down, each after its own amendments are settled. A tie keeps the standing text. ↑ ↓ select.
   """
 
 pub fn key_row(scope: Scope) {

@@ -469,6 +469,7 @@ test "for any board that's typed in, w does as a model says" (typed: [SampleBloc
 test "? explains the keys, which do nothing until it's closed" {
   trial = after("x?d")
   expect trial.screen.contains("A tie keeps") and trial.app.plan == Plan.example()
+  expect trial.screen.contains("same first motion") and trial.screen.contains("report and quit")
   expect after("x?{escape}d").outline() == "B .C D .E"
 }
 
