@@ -1,9 +1,7 @@
 # Notes
 
 ## Open questions
-- **May a line that's five deep give up some indentation for a title in wide characters, such as
-  Chinese?** At 80 columns it can have room for only seven of them, where every line should show eight.
-  But lines up to five deep are to keep their look, so here it doesn't.
+None.
 
 ## Rules that must always hold
 1. Votes for, votes against and abstentions add up to the members taking part, and everyone votes
@@ -19,22 +17,28 @@
    standing text would.
 9. If a version could win only under another standing text, the report names it as such, and names no
    other version that way.
+10. A plan that I save opens as the same plan: the same letters, titles, nesting, order, blocs,
+    rankings and absences, whatever I typed in them.
+11. A file changes only when I save to it, and then holds all of the old plan or all of the new one.
+12. Every rule for a plan that I typed holds for one that I opened.
 
 ## Other rules
 - A version keeps its letter when it moves. A new one gets the first free letter, and every bloc puts
-  it last until its ranking is edited.
+  it last until its ranking is edited. The letters end at ZZZ, since a file can have no longer one.
 - A line moves with its amendments, and only past its rivals. Unnesting puts it after all the other
   amendments to the text that it amended. Deleting a line moves its amendments out by one level.
 - On the screen, a line that's more than five deep is indented no further than one that's six deep,
   and has its depth as a number. At 80 columns it shows its letter and at least eight characters of its
-  title, and its indentation gives way if they need the room.
+  title, and its indentation gives way if they need the room. A line that's five deep keeps its
+  indentation, even where that leaves room for only seven wide characters.
 - An absent bloc isn't taking part, so it doesn't count as abstaining.
 - A bloc has at least one member, and at most what a 64-bit integer holds. A title or a bloc's name
   can't be blank, but two may be the same.
 - A tab or a line break that's pasted into a form becomes a space. Other control characters and
   direction marks are dropped.
 - In a ranking, case doesn't matter, and any kind of space or a comma can stand for `>`. An empty
-  ranking abstains on every vote.
+  ranking abstains on every vote, and so does `no preferences`. A closing `> rest` changes nothing.
+- A size may have commas, but only where the report would print them, so `1,20` is refused.
 - "Another order" is any outline of the same versions, of any depth, that has the same first motion.
   Nesting has no limit.
 - If only the winner could win but it ties with a rival, the report says that it's the standing text
@@ -47,6 +51,15 @@
   Esc, so a key that comes within 50 ms of Esc counts as Alt and that key.
 - `x` loads the example only when nothing has been entered.
 - What `u` undoes can't be redone.
-- `q` asks first, unless nothing has been entered, and Ctrl-C doesn't ask. The report is also printed
+- In a file, Outline comes before Blocs, and either may be empty or left out. A heading isn't
+  indented, a motion or a bloc has two spaces, and each level of amendment has two more.
+- A file is opened whole or refused. Opening can't be undone, and saving leaves the undo history alone.
+- A plan is unsaved just when it would be written differently from the one last opened or saved, or
+  from an empty one if there's none. Nothing saves by itself.
+- A save asks before it replaces a file, unless that's the plan's own file, under any of its names, and
+  has the very bytes that were last opened or saved.
+- A name that's typed for a save is read like a title, and may be any path. `~` isn't expanded, and no
+  folder is made. A save to a folder, a pipe or a device fails.
+- `q` asks only if the plan is unsaved, and Ctrl-C never asks. The report is also printed
   after Ctrl-C (exit code 130), a closed terminal, SIGTERM, SIGINT or SIGQUIT. If it can't be written,
   it goes to standard error and the exit code is 1.
