@@ -1,10 +1,9 @@
 // The state of the interface, and what the chair can do to it. This knows nothing of the screen.
-import unicode
+import ./fields { bad_members, read_bloc, read_name }
 import ./meeting { play }
 import ./orders { cannot_win, contenders }
 import ./outline { Move, has_same_versions }
 import ./plan { Plan }
-import ./ranking { Ranking }
 import ./report { Paragraph, report }
 import ./version { Version }
 import ./voting { Bloc, Members }
@@ -16,14 +15,6 @@ pub data TitleForm { purpose: Purpose, title: Text = "" }
 
 // `row` is the bloc that's being edited, or none for a new one.
 pub data BlocForm { row: Size? = none, name: Text = "", members: Text = "", ranking: Text = "" }
-
-pub table BlocField | label: Str {
-  bloc_name         | "Name"
-  members           | "Members"
-  ranking           | "Ranking"
-}
-
-pub data FieldError { field: BlocField, message: Text }
 
 pub type Dialog = title(TitleForm) | bloc(BlocForm) | help | quit
 
@@ -80,24 +71,9 @@ pub fn App.ask_for_title(edit self, purpose: Purpose) {
   @dialog = :title(TitleForm { purpose, title })
 }
 
-// Pasted text can have tabs and invisible marks, which can be neither parsed nor printed.
-fn printable(typed: Str) -> Text {
-  var text = ""
-  for char in typed.chars {
-    if not char.is_unsafe_to_print() {
-      text.push_char(char)
-    } else if char.is_space() {
-      text.push(' ')
-    }
-  }
-
-  unicode.trim(text)
-}
-
 pub fn App.submit_title(edit self) {
   some(:title(form)) = @dialog else panic("the form isn't open")
-  title = printable(form.title)
-  if title.is_empty() { return @notice.add("Type a title first.") }
+  title = read_name(form.title) else return @notice.add("Type a title first.")
 
   var plan = copy @plan
   version = match form.purpose {
@@ -183,28 +159,10 @@ pub fn App.edit_bloc(edit self) {
   })
 }
 
-fn BlocForm.to_bloc(self, versions: [Version]) -> Bloc {
-  name = printable(@name)
-  if name.is_empty() {
-    fail FieldError { field: :bloc_name, message: "Type a name for the bloc." }
-  }
-
-  members = Members.of(printable(@members).to_int() else fail bad_members()) else fail bad_members()
-  ranking = Ranking.parse(printable(@ranking), versions) catch error {
-    fail FieldError { field: :ranking, message: "{error}" }
-  }
-
-  Bloc { name, members, ranking }
-}
-
-fn bad_members() -> FieldError {
-  FieldError { field: :members, message: "Members is a whole number from 1 to {Int.max_value()}." }
-}
-
 // Fails with the first field that's wrong, and leaves the form open.
 pub fn App.submit_bloc(edit self) {
   some(:bloc(form)) = @dialog else panic("the form isn't open")
-  bloc = form.to_bloc(@plan.outline.versions())
+  bloc = read_bloc(form.name, form.members, form.ranking, @plan.outline.versions())
   var plan = copy @plan
   if form.row is some(row) {
     plan.replace_bloc(row, Bloc { ..bloc, is_present: plan.blocs[row].is_present })

@@ -1,6 +1,7 @@
 // The dialogs in which the chair types.
 import extra/term_ui as ui
-import ./app { App, BlocField }
+import ./app { App }
+import ./fields { BlocField }
 import ./report { named }
 
 const width = ui.Length.fixed(64)
