@@ -46,7 +46,13 @@ pub fn read_bloc(name: Str, members: Str, ranking: Str, versions: [Version]) -> 
   }
 }
 
-fn read_members(typed: Str) -> Members? { Members.of(try printable(typed).to_int()) }
+// Commas have to be where the report prints them, since "1,20" or "2,5" could mean anything.
+fn read_members(typed: Str) -> Members? {
+  written = printable(typed)
+  number = try written.replace(",", "").to_int()
+  if written.has(',') and written != number.with_commas() { return none }
+  Members.of(number)
+}
 
 pub fn bad_members() -> FieldError {
   FieldError { field: :members, message: "Members is a whole number from 1 to {Int.max_value()}." }

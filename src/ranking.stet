@@ -60,14 +60,21 @@ pub RankingError is Shown {
   }
 }
 
-// Reads letters in either case, best first. A space or a comma can stand for >.
+// Reads letters in either case, best first. A space or a comma can stand for >. It also takes the
+// report's "no preferences" and closing "> rest".
 pub fn Ranking.parse(text: Str, versions: [Version]) -> Ranking {
   claim if succeeds { is_among(result, versions) }
 
   by_letter = Map.of(versions, version => ("{version}", version))
   spaced = text.upper_ascii().replace(",", " ").replace(">", " > ").replace("=", " = ")
+  words = unicode.words(spaced)
+  if words is ["NO", "PREFERENCES"] { return Ranking {} }
+
   var ranking = Ranking {}, place: Size = 0, previous = ">"
-  for word in unicode.words(spaced) {
+  for at, word in words {
+    // Versions that are left out come last anyway.
+    if word == "REST" and 0 < at and at == words.size - 1 and previous != "=" { return ranking }
+
     if is_sign(word) {
       if is_sign(previous) { fail RankingError.stray_sign }
     } else {

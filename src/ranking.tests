@@ -25,6 +25,18 @@ test "a no-break or a wide space is a space too" {
 
 test "a ranking may be empty" { expect parsed(each("", "  ")) == Ranking {} }
 
+test "what the report prints for versions that are left out is read too" {
+  expect parsed(each("B > A > rest", "b>a>REST", "b, a, Rest")) == parsed("B > A")
+  expect parsed("A B C D E > rest") == parsed("A B C D E")
+  expect parsed(each("no preferences", " No  Preferences ")) == Ranking {}
+}
+
+test "the rest can only come last, after some letter" {
+  expect parsed(each("rest", "A = rest", "A > rest > B", "A rest rest")) fails :unknown("REST")
+  expect parsed(each("> rest", "A > > rest")) fails :stray_sign
+  expect parsed(each("no preferences > rest", "A > no preferences")) fails :unknown("NO")
+}
+
 test "a mistake is refused, with its reason" {
   expect parsed("A > F") fails :unknown("F")
   expect parsed("abc") fails :unknown("ABC")

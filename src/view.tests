@@ -184,12 +184,20 @@ test "a bloc is entered, and its votes count" {
   expect trial.session.focused_name() == "blocs"
 }
 
+test "a size and a ranking can be typed as the report prints them" {
+  expect after("xbStaff\r1,200\rc > rest\r").screen.contains("Staff        1200  C > rest")
+  expect after("bAll\r9,223,372,036,854,775,807\r\r").app.plan.blocs[0].members == Int.max_value()
+  expect after("xbStaff\r3\rno preferences\r").app.plan == after("xbStaff\r3\r\r").app.plan
+}
+
 test "a mistake in a bloc is explained, and the focus goes to its field" {
   (keys, message, name) = each(
     ("\r3\rA\r", "Type a name", "Name"),
     ("Staff\r\rA\r", "whole number", "Members"),
     ("Staff\r0\rA\r", "whole number", "Members"),
     ("Staff\r-2\rA\r", "whole number", "Members"),
+    ("Staff\r1,20\rA\r", "whole number", "Members"),
+    ("Staff\r,200\rA\r", "whole number", "Members"),
     ("Staff\r9223372036854775808\rA\r", "whole number", "Members"),
     ("Staff\r3\rA > F\r", "There's no version F.", "Ranking"),
   )
