@@ -40,10 +40,17 @@ pub fn Plan.add_version(edit self, title: Str, parent: Size? = none) -> Version 
   var version = Version { number: 0 }
   while @titles.has(version) { version.number += 1 }
 
+  @add_lettered(version, title, parent)
+  version
+}
+
+// Adds a version that already has its letter.
+pub fn Plan.add_lettered(edit self, version: Version, title: Str, parent: Size?) {
+  proved require times_listed(@outline.lines, version) == 0
+
   // allow(slow-guard): inserting a line takes a pass over the outline anyway.
   @outline.add(version, parent)
   @titles[version] = title
-  version
 }
 
 pub fn Plan.retitle(edit self, row: Size, title: Str) {

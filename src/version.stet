@@ -14,6 +14,27 @@ pub Version is Shown {
   }
 }
 
+// Reads one to three capitals.
+pub fn Version.from_letter(letter: Str) -> Version? {
+  if not 1 <= letter.size <= 3 { return none }
+
+  var position = 0
+  for byte in letter.bytes {
+    if byte is not 'A'..='Z' { return none }
+    position = 26 * position + Int(byte - 'A') + 1
+  }
+
+  Version { number: position - 1 }
+}
+
+test "every letter up to ZZZ reads back as its version" {
+  for number in 0..=18_277 {
+    expect Version.from_letter("{Version { number }}") == Version { number }
+  }
+
+  expect Version.from_letter(each("", "AAAA", "a", "A1", "É", "A ")) is none
+}
+
 test "letters carry on past Z" {
   letters = [0, 1, 25, 26, 27, 701, 702].map(number => "{Version { number }}")
   expect letters == ["A", "B", "Z", "AA", "AB", "ZZ", "AAA"]

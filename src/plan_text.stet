@@ -1,0 +1,115 @@
+// Reads a plan back from the Outline and Blocs parts of a printed report.
+import unicode
+import ./fields { read_bloc, read_name }
+import ./plan { Plan }
+import ./version { Version }
+
+pub data BadLine { number: Int, problem: Text }
+
+// The parts of a file, in the order that they have to come.
+type Part = start | outline | blocs
+
+// The report indents a motion or a bloc by this much, and each level of amendment by as much again.
+const indent_step = 2
+
+// Fails with the first line that's wrong. Nothing is read from the Result heading on.
+pub fn parse(contents: [u8]) -> Plan {
+  var plan = Plan.new(), part = Part.start, number = 0
+  for bytes in (contents.strip_prefix("\u{feff}") else contents).split('\n') {
+    number += 1
+    text = bytes.utf8() else fail BadLine { number, problem: "This isn't UTF-8 text." }
+    (line, _) = unicode.split_suffix_where(text, char => char.is_space())
+    if line == "Result" { break }
+    part = read_line(edit plan, part, line) catch mistake {
+      fail BadLine { number, problem: mistake.problem }
+    }
+  }
+
+  plan
+}
+
+data Mistake { problem: Text }
+
+// Returns the part that the next line is in.
+fn read_line(edit plan: Plan, part: Part, line: Str) -> Part {
+  if line.is_empty() { return part }
+  if line == "Outline" and part is :start { return :outline }
+  if line == "Blocs" and part is not :blocs { return :blocs }
+
+  (indent, entry) = unicode.split_prefix_where(line, char => char == ' ')
+  match part {
+    :start => fail Mistake { problem: "A plan begins with the heading Outline or Blocs." }
+    :outline => add_version(edit plan, indent.size, entry)
+    :blocs => add_bloc(edit plan, indent.size, entry)
+  }
+
+  part
+}
+
+// A title may have brackets of its own, so it runs from the first to the last.
+fn add_version(edit plan: Plan, indent: Size, entry: Str) {
+  (letter, rest) = entry.cut_text(" (")
+  written_title = rest?.strip_suffix(")") else fail Mistake {
+    problem: "Expected a version, as in A (Title), or the heading Blocs or Result.",
+  }
+
+  version = Version.from_letter(letter)
+    else fail Mistake { problem: "A version's letter is one to three capitals, after only spaces." }
+  if plan.outline.row_of(version) is not none {
+    fail Mistake { problem: "{version} is listed twice." }
+  }
+
+  title = read_name(written_title) else fail Mistake { problem: "{version} has no title." }
+  plan.add_lettered(version, title, amended_row(plan, indent))
+}
+
+// Returns the row that a new line with this indentation amends, or none if it's a motion.
+fn amended_row(plan: Plan, indent: Size) -> Size? {
+  if indent == indent_step { return none }
+
+  lines = plan.outline.lines
+  row = lines.find_last_where(line => indent_of(line.depth) < indent)
+  if row is some(above) and indent_of(lines[above].depth + 1) == indent { return above }
+  fail Mistake {
+    problem: "Indent a motion by two spaces, and an amendment by two more than the line it amends.",
+  }
+}
+
+fn indent_of(depth: Int) -> Int { indent_step * (depth + 1) }
+
+fn add_bloc(edit plan: Plan, indent: Size, entry: Str) {
+  written = split_bloc(entry) else fail Mistake {
+    problem: "Expected a bloc, as in Name (3 members): B > A, or the heading Result.",
+  }
+
+  if indent != indent_step { fail Mistake { problem: "Indent a bloc by two spaces." } }
+
+  var bloc = read_bloc(
+    written.name,
+    written.members,
+    written.ranking,
+    plan.outline.versions(),
+  ) catch error {
+    fail Mistake { problem: error.message }
+  }
+
+  bloc.is_present = written.is_present
+  plan.add_bloc(bloc)
+}
+
+data WrittenBloc { name: Str, members: Str, ranking: Str, is_present: Bool }
+
+// A name may look like a whole line, but a size or a ranking has no brackets. So this works back
+// from the end.
+fn split_bloc(entry: Str) -> WrittenBloc? {
+  (before, ranking) = entry.cut_last_text("):")
+  (name, bracketed) = before.cut_last_text(" (")
+  attendance = try bracketed
+  size = attendance.trim_suffix(", absent")
+  WrittenBloc {
+    name,
+    members: try (size.strip_suffix(" members") else size.strip_suffix(" member")),
+    ranking: try ranking,
+    is_present: size == attendance,
+  }
+}
