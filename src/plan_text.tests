@@ -1,5 +1,7 @@
-import ./helpers { b, d, example_file, written }
-import ./report { printed }
+import ./helpers { Places, b, d, example_file, ranking_of, written }
+import ./outline { Move }
+import ./report { printed, saved_form }
+import ./voting { Bloc, Members }
 
 test "the example opens from its file, and from its whole report" {
   expect parse(example_file) == Plan.example()
@@ -106,4 +108,114 @@ test "indentation is taken just when some outline has it" {
   }
 
   expect printed(parse(text)).starts_with(text)
+}
+
+// Each of these means something in a file, or is changed by the forms.
+const awkward_pieces: List<Text> = [
+  " (",
+  ")",
+  "):",
+  ": ",
+  " (2 members): ",
+  " (1 member, absent): ",
+  ", absent",
+  " > rest",
+  "A",
+  "B (",
+  "no preferences",
+  "Outline",
+  "Blocs",
+  "Result",
+  "\nResult\n",
+  " ",
+  "\t",
+  "\r",
+  "\u{a0}",
+  "\u{85}",
+  "\u{feff}",
+  "\u{2028}",
+  "\u{200e}",
+  "\u{fffd}",
+  "#",
+  "\"",
+  "\\",
+  "資金",
+]
+
+type Typing = [(u8, Char?); 4]
+
+// Returns what a form would keep of it.
+fn kept(typing: Typing) -> Text {
+  pieces = typing.map(((choice, char)) => {
+    if char is some(typed) and choice % 4 == 0 {
+      "{typed}"
+    } else {
+      awkward_pieces[Int(choice) % awkward_pieces.size]
+    }
+  })
+
+  read_name(pieces.join("")) else "Blank"
+}
+
+data TypedBloc { name: Typing, members: Members, places: Places, is_present: Bool }
+
+// Deleting a version leaves a gap in a ranking's places, so this compares what they prefer.
+fn expect_same(opened: Plan, saved: Plan) {
+  versions = saved.outline.versions()
+  expect opened.outline == saved.outline and opened.blocs.size == saved.blocs.size
+  expect versions.all(version => opened.title(version) == saved.title(version))
+  for at, bloc in saved.blocs {
+    ranking = opened.blocs[at].ranking
+    expect opened.blocs[at] == Bloc { ..bloc, ranking }
+    for one in versions {
+      expect ranking.places.has(one) == bloc.ranking.places.has(one)
+      expect versions.all(other => ranking.prefers(one, other) == bloc.ranking.prefers(one, other))
+    }
+  }
+}
+
+test "a plan opens as it was saved or printed, whatever was typed in it" (
+  titles: [Typing; 5],
+  blocs: List<TypedBloc>,
+  moves: List<(u8, Move)>,
+  deletions: [u8; 5],
+) {
+  var plan = Plan.new()
+  for title in titles { _ = plan.add_version(kept(title)) }
+  for typed in blocs {
+    TypedBloc { name, members, places, is_present } = typed
+    plan.add_bloc(Bloc { name: kept(name), members, ranking: ranking_of(places), is_present })
+  }
+
+  for (choice, move) in moves { _ = plan.move(Int(choice) % 5, move) }
+  for choice in deletions.first_items(each(0, 2, 5)) {
+    plan.remove_version(Int(choice) % plan.outline.lines.size)
+  }
+
+  expect_same(parse(saved_form(plan)), plan)
+  expect_same(parse(printed(plan)), plan)
+}
+
+test "any two awkward pieces can be a title and a name" {
+  for first in awkward_pieces {
+    for second in awkward_pieces {
+      name = read_name(first + second) else continue
+      var plan = Plan.new()
+      _ = plan.add_version(name)
+      plan.add_bloc(read_bloc(name, "2", "", []))
+      expect parse(saved_form(plan)) == plan
+    }
+  }
+}
+
+test "a damaged file is refused, or opens as a plan that can be saved" (
+  at: u16,
+  cut: u8,
+  typing: Typing,
+) {
+  start = Int(at) % example_file.size
+  end = min(start + Int(cut) % 8, example_file.size)
+  damaged = concat([example_file.bytes[..start], each("", kept(typing)), example_file.bytes[end..]])
+  plan = parse(damaged) catch _ { return }
+  expect_same(parse(saved_form(plan)), plan)
 }

@@ -44,15 +44,23 @@ pub fn report(plan: Plan) -> List<Paragraph> {
 }
 
 // The printed report begins with what was entered, so that a reader can check it.
-pub fn printed(plan: Plan) -> Text {
+pub fn printed(plan: Plan) -> Text { as_text(joined([entered(plan), report(plan)])) }
+
+// Returns what a plan's file holds, which plan_text.stet reads back.
+pub fn saved_form(plan: Plan) -> Text { as_text(entered(plan)) }
+
+fn entered(plan: Plan) -> List<Paragraph> {
   outline = plan.outline.lines.map(line => {
     Paragraph { text: named(plan, line.version), indent: 2 + 2 * line.depth }
   })
 
   blocs = plan.blocs.map(bloc => Paragraph { text: describe_bloc(plan, bloc) })
+  joined([section("Outline", outline), section("Blocs", blocs)])
+}
 
+fn as_text(paragraphs: [Paragraph]) -> Text {
   var output = ""
-  for paragraph in joined([section("Outline", outline), section("Blocs", blocs), report(plan)]) {
+  for paragraph in paragraphs {
     output.add("{" ".repeat(paragraph.indent)}{printf.replace_control_chars(paragraph.text)}\n")
   }
 

@@ -1,5 +1,5 @@
 import ./helpers { SampleBloc, bloc, blocs_of, divided_board, first_versions }
-import ./helpers { divided_samples, model_tally }
+import ./helpers { divided_samples, example_file, model_tally }
 import ./outline { Move }
 import ./voting { count_votes }
 
@@ -68,6 +68,11 @@ test "the report says if nobody is taking part" {
 test "one version is unopposed, and an empty plan prints nothing" {
   expect printed(plan_of(1, [])) == "Outline\n  A (a)\n\nResult\n  A (a) wins unopposed.\n"
   expect printed(Plan.new()) == ""
+}
+
+test "a plan is saved as the first two parts of its report" {
+  expect saved_form(Plan.example()) == example_file and saved_form(Plan.new()) == ""
+  expect printed(Plan.example()).starts_with("{example_file}\nResult\n")
 }
 
 test "amendments are indented in the printed outline" {
