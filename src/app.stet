@@ -4,6 +4,7 @@ import ./meeting { play }
 import ./orders { cannot_win, contenders }
 import ./outline { Move, has_same_versions }
 import ./plan { Plan }
+import ./plan_file { PlanFile }
 import ./report { Paragraph, report }
 import ./version { Version }
 import ./voting { Bloc, Members }
@@ -22,6 +23,7 @@ pub type App {
   pub readonly plan: Plan,
   // The view runs several times for each key, so the report is only worked out after a change.
   pub readonly report: Frozen<List<Paragraph>>,
+  pub readonly file: PlanFile?,
   // The plan before each change, with the latest last.
   history: List<Frozen<Plan>> = [],
   pub selected_row: Size = 0,
@@ -33,8 +35,8 @@ pub type App {
   // The report is never out of date.
   claim @report.value == report(@plan)
 
-pub fn App.new(take plan: Plan = Plan.new()) -> App {
-  App { report: Frozen.of(report(plan)), plan }
+pub fn App.new(take plan: Plan = Plan.new(), take file: PlanFile? = none) -> App {
+  App { report: Frozen.of(report(plan)), plan, file }
 }
 
 // Every change to the plan goes through here, so that it can be undone.

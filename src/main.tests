@@ -1,12 +1,12 @@
 // These tests run the real main on a fake terminal. Time is simulated, so waiting takes no time.
 import sockets { FakeSignals }
-import system { FakeEnv, FakeLog, FakeStdin, FakeStdout }
+import system { FakeDisk, FakeEnv, FakeLog, FakeStdin, FakeStdout }
 import unix { FakeTerminal }
-import ./helpers { bloc }
-import ./plan { Plan }
+import ./helpers { bloc, example_file }
 import ./voting { Bloc }
 
 with Env = FakeEnv.new(),
+  Fs, Disk, FileInfo, FileControl = FakeDisk.new(),
   Log = FakeLog.new(),
   Signals = FakeSignals.new(),
   Stdin = FakeStdin { input: [], stays_open: true },
@@ -78,4 +78,72 @@ test "a key that's pressed with Alt stays in the form, and changes nothing else"
   Stdin.after(2s, each(alt_keys()))
   Stdin.after(4s, "\x05\x15{typed}\x03")  // Ctrl-E and Ctrl-U clear the field.
   expect main() == 130 and Stdout.out.ends_with(report.printed(expected))
+}
+
+fn holds(name: Str, text: Str) -> Bool { Fs.files.get(name) == text.bytes }
+
+test "--report prints a saved plan's report, or a printed one's, with no terminal" {
+  run_as_written()
+  Terminal.attached = false
+  Fs.write_file("plan.txt", each(example_file, report.printed(Plan.example())))
+  Env.arguments = ["--report", "plan.txt"]
+  expect main() == 0 and Stdout.out == report.printed(Plan.example()) and Log.lines.is_empty()
+}
+
+test "--report needs a name" {
+  Env.arguments = ["--report"]
+  expect main() == 2 and Stdout.out == ""
+}
+
+test "a missing file is an error for --report" {
+  run_as_written()
+  Env.arguments = ["--report", "plan.txt"]
+  expect main() == 1 and Stdout.out == ""
+  expect Log.lines == ["amendments: plan.txt: no such file or folder"]
+}
+
+test "otherwise a missing file is an empty plan, and quitting doesn't make it" {
+  run_as_written()
+  Env.arguments = ["plan.txt"]
+  Stdin.after(1s, "xqy")
+  expect main() == 0 and has_printed_example() and Fs.files.is_empty()
+}
+
+test "opening can't be undone, and neither w nor Ctrl-C nor a signal saves" {
+  run_as_written()
+  Fs.write_file("plan.txt", example_file)
+  Env.arguments = ["plan.txt"]
+  Stdin.after(1s, "u\x1b[Bwuw")
+  if each(true, false) { Stdin.after(2s, "\x03") } else { Signals.after(2s, :term) }
+  expect main() == 130 and Stdout.out.contains("Result\n  B (Pay maintainers) wins.")
+  expect holds("plan.txt", example_file)
+}
+
+test "a file with a bad line is refused before any screen opens" {
+  run_as_written()
+  (line, edited, number) = each(
+    ("  D (Match donations)", "  B (Match donations)", 5),
+    ("    C (Cap", "      C (Cap", 4),
+    ("    C (Cap", "   C (Cap", 4),
+    ("  A (Current", "    A (Current", 2),
+    ("(Pay maintainers)", "( )", 3),
+    ("    E (Security work only)\n", "", 8),
+    ("Sponsors (4", "Sponsors (0", 10),
+    ("Blocs", "Blocks", 8),
+  )
+  text = example_file.replace(line, edited)
+  Fs.write_file("plan.txt", text)
+  Env.arguments = if each(true, false) { ["plan.txt"] } else { ["--report", "plan.txt"] }
+  expect main() == 1 and Stdout.out == "" and holds("plan.txt", text)
+  expect Log.lines is [only] and only.starts_with("amendments: plan.txt: line {number}: ")
+}
+
+test "a file that can't be read is refused, and isn't taken for a missing one" {
+  run_as_written()
+  Fs.write_file("plans/secret.txt", example_file)
+  Fs.denied = ["plans/secret.txt"]
+  (name, reason) = each(("plans/secret.txt", "denied"), ("plans", "folder"))
+  Env.arguments = [name]
+  expect main() == 1 and Stdout.out == ""
+  expect Log.lines is [only] and only.starts_with("amendments: {name}: ") and only.contains(reason)
 }
