@@ -5,7 +5,7 @@ import ./orders { cannot_win, contenders }
 import ./outline { Move, has_same_versions }
 import ./plan { Plan }
 import ./plan_file { PlanFile }
-import ./report { Paragraph, report }
+import ./report { Paragraph, report, saved_form }
 import ./version { Version }
 import ./voting { Bloc, Members }
 
@@ -24,6 +24,10 @@ pub type App {
   // The view runs several times for each key, so the report is only worked out after a change.
   pub readonly report: Frozen<List<Paragraph>>,
   pub readonly file: PlanFile?,
+  // The plan that was last opened or saved. It's kept as text, since two rankings can number their
+  // places differently and still be the same to the chair.
+  last_saved: Frozen<Text>,
+  pub readonly is_unsaved: Bool = false,
   // The plan before each change, with the latest last.
   history: List<Frozen<Plan>> = [],
   pub selected_row: Size = 0,
@@ -34,9 +38,11 @@ pub type App {
 }
   // The report is never out of date.
   claim @report.value == report(@plan)
+  // Nor is the word "unsaved".
+  claim @is_unsaved == (saved_form(@plan) != @last_saved.value)
 
 pub fn App.new(take plan: Plan = Plan.new(), take file: PlanFile? = none) -> App {
-  App { report: Frozen.of(report(plan)), plan, file }
+  App { report: Frozen.of(report(plan)), last_saved: Frozen.of(saved_form(plan)), plan, file }
 }
 
 // Every change to the plan goes through here, so that it can be undone.
@@ -50,6 +56,7 @@ fn App.show(edit self, take plan: Plan) {
   @selected_row = min(@selected_row, max(plan.outline.lines.size - 1, 0))
   @selected_bloc = min(@selected_bloc, max(plan.blocs.size - 1, 0))
   @report = Frozen.of(report(plan))
+  @is_unsaved = saved_form(plan) != @last_saved.value
   @plan = plan
 }
 

@@ -6,6 +6,7 @@ import ./app { App, BlocForm }
 import ./forms
 import ./help
 import ./outline { Line }
+import ./plan_file { shown_name }
 import ./report { Tone, preferences }
 
 // A longer name is cut short in the list, to leave room for the ranking.
@@ -136,7 +137,9 @@ fn bloc_keys(edit app: App) {
 }
 
 fn report_panel(app: App) {
-  ui.panel("Report", height: :fill, padding: (1, 0), () => {
+  source = if app.file is some(file) { " on {shown_name(file.path)}" } else { "" }
+  title = "Report{source}{if app.is_unsaved { " (unsaved)" } else { "" }}"
+  ui.panel(title, height: :fill, padding: (1, 0), () => {
     paragraphs = app.report.value
     if paragraphs.is_empty() { return ui.text(welcome) }
 
@@ -159,7 +162,7 @@ fn shortcuts(edit app: App) {
   if is_blank and ui.is_pressed(:char('x')) { app.load_example() }
   if ui.is_pressed(:char('?')) { app.dialog = :help }
   if ui.is_pressed(:char('q')) {
-    if is_blank { ui.quit() } else { app.dialog = :quit }
+    if app.is_unsaved { app.dialog = :quit } else { ui.quit() }
   }
 }
 
@@ -186,7 +189,7 @@ fn status_lines(app: App) {
 
 fn quit_dialog(edit app: App) {
   ui.dialog("quit", "Print the report and quit?", () => {
-    ui.text("What you've entered isn't kept for next time. Press y to quit, or Esc to go back.")
+    ui.text("The plan is unsaved. Press y to quit without saving, or Esc to go back.")
     if ui.is_pressed(:char('y')) { ui.quit() }
     if ui.is_pressed(:char('n')) or ui.is_pressed(:escape) { app.dialog = none }
   })

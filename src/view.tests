@@ -1,7 +1,9 @@
 // A Session runs the view with no terminal.
+import system { FakeDisk }
 import ./helpers { SampleBloc, a, b, c, divided_samples, first_versions, model_tally, ranking_of }
-import ./helpers { written }
+import ./helpers { example_file, written }
 import ./plan { Plan }
+import ./plan_file { PlanFile }
 import ./version { Version }
 
 const up = "\x1b[A"
@@ -10,6 +12,8 @@ const right = "\x1b[C"
 const left = "\x1b[D"
 const escape = "\x1b"
 const clear_field = "\x15"
+
+with Fs, Disk, FileInfo, FileControl = FakeDisk.new()
 
 type Trial { app: App, session: ui.Session, screen: Text = "" }
 
@@ -484,6 +488,57 @@ test "? explains the keys, which do nothing until it's closed" {
 test "q asks first if there's work to lose" {
   expect after(each("q", "xqy")).session.has_quit()
   expect not after(each("xq", "xqny", "xq{escape}y", "bStaff\r3\r\rq")).session.has_quit()
+}
+
+fn Trial.press(edit self, keys: Str) {
+  @session.send_keys(keys, uses_alt: false)
+  @render()
+}
+
+fn Trial.shows_unsaved(self) -> Bool { @screen.contains("unsaved") }
+
+// Opens plan.txt, which holds this text, and presses the keys.
+fn opened(text: Str, keys: Str) -> Trial {
+  Fs.write_file("plan.txt", text)
+  (plan, file) = plan_file.open("plan.txt")
+  var trial = Trial { app: App.new(plan, file), session: ui.Session.new((80, 24)) }
+  trial.press(keys)
+  trial
+}
+
+// Starts with the name of a file that doesn't exist.
+fn started_with(path: Path, keys: Str) -> Trial {
+  var trial = Trial { app: App.new(file: PlanFile.unmade(path)), session: ui.Session.new((80, 24)) }
+  trial.press(keys)
+  trial
+}
+
+test "the screen shows the end of the file's name, and whether the plan is unsaved" {
+  expect opened(example_file, "").screen.contains("Report on plan.txt ")
+  expect started_with("plan.txt", "x").screen.contains("Report on plan.txt (unsaved)")
+  folder = each("minutes", "議事録").repeat(20)
+  expect started_with("./{folder}/plan.txt", "x").screen.contains("/plan.txt (unsaved)")
+}
+
+test "a plan is unsaved just while it differs from the one that was opened" {
+  expect opened(example_file, each("{down}w", "\t+", "\t ", "]", "es\r", "d")).shows_unsaved()
+  expect not opened(example_file, each("", "u", "{down}wu", "\t+-", "][", "e\r")).shows_unsaved()
+  expect opened(example_file, "u").app.plan == Plan.example()
+}
+
+test "a plan with no file is unsaved unless it's empty" {
+  expect after(each("x", "bStaff\r3\r\r")).shows_unsaved()
+  expect not after(each("", "xu", "mOld\rd")).shows_unsaved()
+}
+
+test "a ranking that's the same again isn't unsaved, however it got there" {
+  text = "Outline\n  A (x)\n  B (x)\nBlocs\n  Staff (3 members): A > B\n"
+  expect not opened(text, "mx\r\te\r\r{clear_field}c a b\r\t\td").shows_unsaved()
+}
+
+test "q asks only when the plan is unsaved, even if it's been emptied" {
+  expect opened(example_file, each("q", "duq", "dqy")).session.has_quit()
+  expect not opened(example_file, each("dq", "ddddd\tddddq")).session.has_quit()
 }
 
 // A view that panics fails the test.
