@@ -1,4 +1,5 @@
 // The file that a plan is kept in. No other module uses the disk.
+import file_changes { Snapshot }
 import io
 import printf
 import unicode
@@ -16,6 +17,51 @@ pub fn PlanFile.unmade(path: Path) -> PlanFile { PlanFile { path, contents: none
 pub fn open(path: Path) -> (Plan, PlanFile) {
   contents = io.read(path)
   (plan_text.parse(contents), PlanFile { path, contents: Frozen.of(contents) })
+}
+
+// Writes the whole text or none of it, and returns the plan's new file. `own` is its file so far.
+// Unless `may_replace` is set, this returns none in place of overwriting what the chair hasn't
+// seen.
+pub fn save(path: Path, text: Str, own: PlanFile?, may_replace: Bool) -> PlanFile? {
+  kind = io.stat(path)?.kind
+  if kind == :folder { fail io.error(path, :is_folder) }
+
+  // A pipe could block for ever, and a device keeps nothing.
+  if kind is not none and kind != :file { fail io.error(path, :not_file) }
+
+  expected = if may_replace {
+    file_changes.snapshot(path)
+  } else if kind is none {
+    Snapshot { bytes: none }
+  } else {
+    try last_seen(path, own)
+  }
+
+  expected.replace_if_unchanged(path, text) catch error {
+    if error.reason is :changed { return none }
+    put_back(path, expected, text)
+    fail error
+  }
+
+  PlanFile { path, contents: Frozen.of(copy text.bytes) }
+}
+
+// A save's last step can fail when the new text has already taken the old file's place.
+fn put_back(path: Path, earlier: Snapshot, text: Str) {
+  contents = earlier.bytes else return
+
+  // This usually fails with `changed`, as the text never got there. The caller reports its own
+  // failure.
+  Snapshot { bytes: copy text.bytes }.replace_if_unchanged(path, contents) catch _ {}
+}
+
+// Returns what was last opened or saved, if `path` is a name for the plan's own file.
+fn last_seen(path: Path, own: PlanFile?) -> Snapshot? {
+  file = try own
+
+  // If her own file is out of reach, she can still be asked about another.
+  is_own = io.is_same_file(file.path, path) catch _ { false }
+  if is_own { Snapshot { bytes: (try file.contents).value } } else { none }
 }
 
 // Leaves room on a row of 80 columns for the words around a name.
