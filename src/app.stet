@@ -4,7 +4,7 @@ import ./meeting { play }
 import ./orders { cannot_win, contenders }
 import ./outline { Move, has_same_versions }
 import ./plan { Plan }
-import ./plan_file { PlanFile }
+import ./plan_file { PlanFile, shown_name }
 import ./report { Paragraph, report, saved_form }
 import ./version { Version }
 import ./voting { Bloc, Members }
@@ -17,7 +17,17 @@ pub data TitleForm { purpose: Purpose, title: Text = "" }
 // `row` is the bloc that's being edited, or none for a new one.
 pub data BlocForm { row: Size? = none, name: Text = "", members: Text = "", ranking: Text = "" }
 
-pub type Dialog = title(TitleForm) | bloc(BlocForm) | help | quit
+pub data NameForm { name: Text = "" }
+
+pub data SaveRequest { path: Path }
+
+pub type Dialog =
+  | title(TitleForm)
+  | bloc(BlocForm)
+  | file_name(NameForm)
+  | replace(SaveRequest)
+  | help
+  | quit
 
 pub type App {
   pub readonly plan: Plan,
@@ -67,6 +77,24 @@ pub fn App.undo(edit self) {
   if selected is some(version) {
     @selected_row = @plan.outline.row_of(version) else @selected_row
   }
+}
+
+pub type SaveOutcome = saved | needs_consent | failed
+
+// Once a save has succeeded, `path` is the plan's file.
+pub fn App.save(edit self, path: Path, may_replace: Bool) -> SaveOutcome {
+  text = saved_form(@plan)
+  written = plan_file.save(path, text, @file, may_replace) catch error {
+    @notice = "The plan can't be saved: {error.reason}."
+    return :failed
+  }
+
+  file = written else return :needs_consent
+  @file = file
+  @last_saved = Frozen.of(text)
+  @is_unsaved = false
+  @notice = "Saved to {shown_name(path)}."
+  :saved
 }
 
 fn App.select(edit self, version: Version) {

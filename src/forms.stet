@@ -4,7 +4,7 @@ import ./app { App }
 import ./fields { BlocField }
 import ./report { named }
 
-const width = ui.Length.fixed(64)
+pub const width = ui.Length.fixed(64)
 
 pub fn title_dialog(edit app: App) {
   some(:title(opened)) = app.dialog else panic("the form isn't open")
@@ -66,7 +66,7 @@ fn submit_bloc(edit app: App) {
 }
 
 // Returns true when Enter is pressed in it.
-fn field(name: Str, edit value: Text, placeholder: Str) -> Bool {
+pub fn field(name: Str, edit value: Text, placeholder: Str) -> Bool {
   var is_submitted = false
   ui.row(() => {
     style = if ui.has_focus(name) { ui.theme().focus } else { ui.theme().muted }
@@ -77,7 +77,7 @@ fn field(name: Str, edit value: Text, placeholder: Str) -> Bool {
   is_submitted
 }
 
-fn footer(problem: Str, hint: Str) {
+pub fn footer(problem: Str, hint: Str) {
   ui.separator()
   if problem.is_empty() {
     ui.text(hint, style: ui.theme().muted)

@@ -2,6 +2,7 @@
 import file_changes { Snapshot }
 import io
 import printf
+import system
 import unicode
 import ./plan { Plan }
 import ./plan_text
@@ -63,6 +64,9 @@ fn last_seen(path: Path, own: PlanFile?) -> Snapshot? {
   is_own = io.is_same_file(file.path, path) catch _ { false }
   if is_own { Snapshot { bytes: (try file.contents).value } } else { none }
 }
+
+// The chair types the name herself, so it may be any path, as it may on the command line.
+pub fn typed_path(name: Str) -> Path { system.any_path(name) }
 
 // Leaves room on a row of 80 columns for the words around a name.
 const max_name_width = 52

@@ -8,6 +8,7 @@ import ./help
 import ./outline { Line }
 import ./plan_file { shown_name }
 import ./report { Tone, preferences }
+import ./saving
 
 // A longer name is cut short in the list, to leave room for the ranking.
 const max_name_width = 14
@@ -59,6 +60,8 @@ pub fn show(edit app: App) {
     none => {}
     some(:title(_)) => forms.title_dialog(edit app)
     some(:bloc(_)) => forms.bloc_dialog(edit app)
+    some(:file_name(_)) => saving.name_dialog(edit app)
+    some(:replace(request)) => saving.replace_dialog(edit app, request)
     some(:help) => help.dialog(edit app)
     some(:quit) => quit_dialog(edit app)
   }
@@ -158,6 +161,8 @@ fn shortcuts(edit app: App) {
   if ui.is_pressed(:char('m')) { app.ask_for_title(:motion) }
   if ui.is_pressed(:char('b')) { app.dialog = :bloc(BlocForm {}) }
   if ui.is_pressed(:char('u')) { app.undo() }
+  if ui.is_pressed(:char('s')) { saving.save(edit app) }
+  if ui.is_pressed(:char('S')) { saving.ask_for_name(edit app) }
   is_blank = app.plan.outline.lines.is_empty() and app.plan.blocs.is_empty()
   if is_blank and ui.is_pressed(:char('x')) { app.load_example() }
   if ui.is_pressed(:char('?')) { app.dialog = :help }

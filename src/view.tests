@@ -541,6 +541,108 @@ test "q asks only when the plan is unsaved, even if it's been emptied" {
   expect not opened(example_file, each("dq", "ddddd\tddddq")).session.has_quit()
 }
 
+fn file_text(name: Str) -> Text? { (try Fs.files.get(name)).utf8_lossy() }
+
+test "the first save makes the file, from any panel" {
+  var trial = started_with("plan.txt", each("x", "x\t", "x\t\t"))
+  expect trial.shows_unsaved() and file_text("plan.txt") is none
+  trial.press("s")
+  expect trial.screen.contains("Saved to plan.txt.") and not trial.shows_unsaved()
+  expect file_text("plan.txt") == example_file
+  trial.press("q")
+  expect trial.session.has_quit()
+}
+
+test "a plan with no file asks for a name, and odd titles and names open as they were" {
+  trial = after(
+    "mFund (capped): \"all\" #1)\rmGone\rm資金\rbStaff (2 members): B\r1,200\rc > rest\r"
+      + "bResult\r1\r\r \t\t{up}dsodd.txt\r"
+  )
+  text = """
+    Outline
+      A (Fund (capped): "all" #1))
+      C (資金)
+
+    Blocs
+      Staff (2 members): B (1,200 members): C > rest
+      Result (1 member, absent): no preferences
+
+    """
+  expect file_text("odd.txt") == text and trial.screen.contains("Report on odd.txt")
+
+  again = opened(text, "")
+  expect report.printed(again.app.plan) == report.printed(trial.app.plan)
+  expect again.screen.contains("C (資金) wins.")
+  expect again.screen.contains("1200 for, 0 against, 0 abstaining")
+  expect opened(text, "mNew\r").outline() == "A C B"
+}
+
+test "a file that was edited by hand is saved in the printed form, without asking" {
+  var trial = opened(
+    "\u{feff}Outline\r\n  D (Keep)\r\n\r\n  B (Change)\r\nBlocs\r\n"
+      + "  Yes (3 member): b, d\r\n  No (3 members): D",
+    "",
+  )
+  expect not trial.shows_unsaved() and trial.screen.contains("D (Keep) wins.")
+  expect trial.screen.contains("3 for, 3 against, 0 abstaining. Tied, so D stands.")
+  trial.press("s")
+  expect file_text("plan.txt")
+    == "Outline\n  D (Keep)\n  B (Change)\n\n"
+      + "Blocs\n  Yes (3 members): B > D\n  No (3 members): D > rest\n"
+}
+
+test "an empty plan is saved as an empty file" {
+  expect not opened(example_file, "ddddd\tdddds").shows_unsaved() and file_text("plan.txt") == ""
+}
+
+test "s asks before it replaces another program's change, and u goes back past a save" {
+  var trial = opened(example_file, "\t+")
+  theirs = example_file.replace("Users", "Donors")
+  Fs.write_file("plan.txt", theirs)
+  trial.press("s")
+  expect trial.screen.contains("Replace plan.txt?")
+  trial.press(escape)
+  expect file_text("plan.txt") == theirs and trial.shows_unsaved()
+  trial.press("sy")
+  expect file_text("plan.txt") == example_file.replace("5 members", "6 members")
+  trial.press("+s")
+  expect file_text("plan.txt") == example_file.replace("5 members", "7 members")
+  expect not trial.shows_unsaved()
+  trial.press("u")
+  expect trial.app.plan.blocs[0].members == 6 and trial.shows_unsaved()
+}
+
+test "after S the new name is the plan's file, and the old one is like any other" {
+  var trial = opened(example_file, "{down.repeat(4)}dSdraft.txt\r{up}ds")
+  expect written(plan_file.open("draft.txt").0.outline) == "A B D"
+  trial.press("Splan.txt\r")
+  expect trial.screen.contains("Replace plan.txt?") and file_text("plan.txt") == example_file
+  trial.press(escape)
+  expect trial.screen.contains("Report on draft.txt") and file_text("plan.txt") == example_file
+}
+
+test "a blank name is refused, and Esc cancels a save" {
+  expect after("xs \r").screen.contains("Type a name first.")
+  expect after("xsplan.txt{escape}").shows_unsaved() and Fs.files.is_empty()
+}
+
+test "a save that fails says why, and the plan keeps its file and stays unsaved" {
+  var trial = opened(example_file, "d")
+  Fs.free_bytes = 0
+  (keys, reason) = each(("s", "full"), ("Sno/plan.txt\r", "no such file or folder"))
+  trial.press(keys)
+  expect trial.screen.contains("The plan can't be saved: ") and trial.screen.contains(reason)
+  expect trial.screen.contains("Report on plan.txt (unsaved)")
+  expect file_text("plan.txt") == example_file and Fs.files.size == 1
+}
+
+test "the end of a long name shows when she's asked, and when it's saved" {
+  name = "{"minutes".repeat(20)}.txt"
+  Fs.write_file(name, "")
+  expect after("xs{name}\r").screen.contains("minutes.txt?")
+  expect after("xs{name}\ry").screen.contains("minutes.txt.") and file_text(name) == example_file
+}
+
 // A view that panics fails the test.
 test "whatever is pressed, the plan stays whole and can be undone" (choices: List<u8>) {
   keys = [
@@ -586,5 +688,5 @@ test "whatever is pressed, the plan stays whole and can be undone" (choices: Lis
 }
 
 test "a screen of any size can be drawn" (columns: u8, rows: u8) {
-  _ = after(each("", "x", "xa", "xb", "x?", "xq"), (Int(columns), Int(rows)))
+  _ = after(each("", "x", "xa", "xb", "x?", "xq", "xs", "xsa\rSa\r"), (Int(columns), Int(rows)))
 }

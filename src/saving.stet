@@ -1,0 +1,46 @@
+// The questions that the chair is asked on the way to a save.
+import extra/term_ui as ui
+import ./app { App, NameForm, SaveRequest }
+import ./fields { read_name }
+import ./forms
+import ./plan_file { shown_name, typed_path }
+
+// Saves to the plan's own file, or asks for a name if it has none.
+pub fn save(edit app: App) {
+  file = app.file else return ask_for_name(edit app)
+  attempt(edit app, SaveRequest { path: file.path })
+}
+
+pub fn ask_for_name(edit app: App) { app.dialog = :file_name(NameForm {}) }
+
+fn attempt(edit app: App, request: SaveRequest, may_replace: Bool = false) {
+  app.dialog = none
+  match app.save(request.path, may_replace) {
+    :saved | :failed => {}
+    :needs_consent => app.dialog = :replace(request)
+  }
+}
+
+pub fn name_dialog(edit app: App) {
+  ui.dialog("file name", "Save the plan", width: forms.width, () => {
+    some(:file_name(form)) = edit app.dialog else return
+    if forms.field("File", edit form.name, "a name for the file") { submit_name(edit app) }
+
+    forms.footer(app.notice, "Enter saves, and Esc cancels.")
+    if ui.is_pressed(:escape) { app.dialog = none }
+  })
+}
+
+fn submit_name(edit app: App) {
+  some(:file_name(form)) = app.dialog else panic("the form isn't open")
+  name = read_name(form.name) else return app.notice.add("Type a name first.")
+  attempt(edit app, SaveRequest { path: typed_path(name) })
+}
+
+pub fn replace_dialog(edit app: App, request: SaveRequest) {
+  ui.dialog("replace", "Replace {shown_name(request.path)}?", width: :fixed(68), () => {
+    ui.text("What that file holds now will be lost. Press y to replace it, or Esc to keep it.")
+    if ui.is_pressed(:char('y')) { attempt(edit app, request, may_replace: true) }
+    if ui.is_pressed(:char('n')) or ui.is_pressed(:escape) { app.dialog = none }
+  })
+}
