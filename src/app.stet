@@ -17,9 +17,12 @@ pub data TitleForm { purpose: Purpose, title: Text = "" }
 // `row` is the bloc that's being edited, or none for a new one.
 pub data BlocForm { row: Size? = none, name: Text = "", members: Text = "", ranking: Text = "" }
 
-pub data NameForm { name: Text = "" }
+// What follows a save, if it succeeds.
+pub type AfterSave = stay | quit
 
-pub data SaveRequest { path: Path }
+pub data NameForm { then: AfterSave, name: Text = "" }
+
+pub data SaveRequest { path: Path, then: AfterSave }
 
 pub type Dialog =
   | title(TitleForm)

@@ -147,3 +147,11 @@ test "a file that can't be read is refused, and isn't taken for a missing one" {
   expect main() == 1 and Stdout.out == ""
   expect Log.lines is [only] and only.starts_with("amendments: {name}: ") and only.contains(reason)
 }
+
+test "after a failed save, q and s ask for a name again, and then print the report" {
+  run_as_written()
+  Stdin.after(1s, "xqsnowhere/plan.txt\r")
+  Stdin.after(2s, "qsplan.txt\r")
+  expect main() == 0 and has_printed_example()
+  expect Stdout.out.contains("no such file or folder") and holds("plan.txt", example_file)
+}

@@ -1,22 +1,23 @@
 // The questions that the chair is asked on the way to a save.
 import extra/term_ui as ui
-import ./app { App, NameForm, SaveRequest }
+import ./app { AfterSave, App, NameForm, SaveRequest }
 import ./fields { read_name }
 import ./forms
 import ./plan_file { shown_name, typed_path }
 
 // Saves to the plan's own file, or asks for a name if it has none.
-pub fn save(edit app: App) {
-  file = app.file else return ask_for_name(edit app)
-  attempt(edit app, SaveRequest { path: file.path })
+pub fn save(edit app: App, then: AfterSave) {
+  file = app.file else return ask_for_name(edit app, then)
+  attempt(edit app, SaveRequest { path: file.path, then })
 }
 
-pub fn ask_for_name(edit app: App) { app.dialog = :file_name(NameForm {}) }
+pub fn ask_for_name(edit app: App, then: AfterSave) { app.dialog = :file_name(NameForm { then }) }
 
 fn attempt(edit app: App, request: SaveRequest, may_replace: Bool = false) {
   app.dialog = none
   match app.save(request.path, may_replace) {
-    :saved | :failed => {}
+    :saved => if request.then is :quit { ui.quit() }
+    :failed => {}
     :needs_consent => app.dialog = :replace(request)
   }
 }
@@ -34,7 +35,7 @@ pub fn name_dialog(edit app: App) {
 fn submit_name(edit app: App) {
   some(:file_name(form)) = app.dialog else panic("the form isn't open")
   name = read_name(form.name) else return app.notice.add("Type a name first.")
-  attempt(edit app, SaveRequest { path: typed_path(name) })
+  attempt(edit app, SaveRequest { path: typed_path(name), then: form.then })
 }
 
 pub fn replace_dialog(edit app: App, request: SaveRequest) {

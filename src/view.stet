@@ -161,8 +161,8 @@ fn shortcuts(edit app: App) {
   if ui.is_pressed(:char('m')) { app.ask_for_title(:motion) }
   if ui.is_pressed(:char('b')) { app.dialog = :bloc(BlocForm {}) }
   if ui.is_pressed(:char('u')) { app.undo() }
-  if ui.is_pressed(:char('s')) { saving.save(edit app) }
-  if ui.is_pressed(:char('S')) { saving.ask_for_name(edit app) }
+  if ui.is_pressed(:char('s')) { saving.save(edit app, :stay) }
+  if ui.is_pressed(:char('S')) { saving.ask_for_name(edit app, :stay) }
   is_blank = app.plan.outline.lines.is_empty() and app.plan.blocs.is_empty()
   if is_blank and ui.is_pressed(:char('x')) { app.load_example() }
   if ui.is_pressed(:char('?')) { app.dialog = :help }
@@ -194,7 +194,10 @@ fn status_lines(app: App) {
 
 fn quit_dialog(edit app: App) {
   ui.dialog("quit", "Print the report and quit?", () => {
-    ui.text("The plan is unsaved. Press y to quit without saving, or Esc to go back.")
+    ui.text(
+      "The plan is unsaved. Press s to save it and quit, y to quit without saving, or Esc to go back."
+    )
+    if ui.is_pressed(:char('s')) { saving.save(edit app, :quit) }
     if ui.is_pressed(:char('y')) { ui.quit() }
     if ui.is_pressed(:char('n')) or ui.is_pressed(:escape) { app.dialog = none }
   })

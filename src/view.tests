@@ -643,6 +643,63 @@ test "the end of a long name shows when she's asked, and when it's saved" {
   expect after("xs{name}\ry").screen.contains("minutes.txt.") and file_text(name) == example_file
 }
 
+test "q and then s saves and quits, and y quits without saving" {
+  expect opened(example_file, "\t+qy").session.has_quit() and file_text("plan.txt") == example_file
+  expect opened(example_file, "\t+qs").session.has_quit()
+  expect file_text("plan.txt") == example_file.replace("5 members", "6 members")
+  expect after("xqsplan.txt\ry").session.has_quit() and file_text("plan.txt") == example_file
+}
+
+test "if that save fails or is cancelled it doesn't quit, nor does the next one" {
+  Fs.write_file("taken.txt", "Minutes")
+  var trial = after("xqs{each(escape, "taken.txt\r{escape}", "nowhere/plan.txt\r")}")
+  expect not trial.session.has_quit() and trial.screen.contains("Report (unsaved)")
+  trial.press("splan.txt\r")
+  expect not trial.session.has_quit() and trial.screen.contains("Saved to plan.txt.")
+}
+
+// Returns the printed report of the plan in a file.
+fn report_of(name: Str) -> Text { report.printed(plan_file.open("./{name}").0) }
+
+test "whatever is pressed, a file changes only as it's saved to" (choices: List<u8>) {
+  keys = [
+    "mNew\r",
+    "d",
+    "u",
+    "w",
+    "]",
+    down,
+    "\t",
+    "+",
+    "-",
+    " ",
+    "s",
+    "Sa.txt\r",
+    "Splan.txt\r",
+    "y",
+    escape,
+  ]
+  var trial = opened(example_file, ""), own = "plan.txt"
+  for choice in choices.first_items(20) {
+    before = copy Fs.files
+    key = keys[Int(choice) % keys.size]
+    trial.press(key)
+    saved = ["a.txt", "plan.txt"].filter(name => trial.screen.contains("Saved to {name}."))
+    if saved is [name] {
+      expect key == "y" or key == "s" or key.starts_with("S")
+      own = name
+    }
+
+    for name in ["a.txt", "plan.txt"] {
+      expect saved.has(name) or Fs.files.get(name) == before.get(name)
+    }
+
+    is_unsaved = report_of(own) != report.printed(trial.app.plan)
+    expect saved.is_empty() or not is_unsaved
+    expect trial.app.dialog is not none or trial.shows_unsaved() == is_unsaved
+  }
+}
+
 // A view that panics fails the test.
 test "whatever is pressed, the plan stays whole and can be undone" (choices: List<u8>) {
   keys = [
