@@ -10,6 +10,7 @@ pub table Scope | title: Str {
   anywhere      | "Anywhere"
 }
 
+// A hint with no word is only in the help, since the row of keys has no room for it.
 table Hint    | scope: Scope | keys: Str       | word: Str        | meaning: Str {
   amend       | :outline     | "a"             | "amend"          | "Add an amendment to the selected line"
   rename      | :outline     | "e"             | "edit"           | "Change its title"
@@ -26,11 +27,15 @@ table Hint    | scope: Scope | keys: Str       | word: Str        | meaning: Str
   bloc        | :anywhere    | "b"             | "add bloc"       | "Add a bloc of voters"
   panel       | :anywhere    | "Tab"           | "next panel"     | "Go to the next panel"
   undo        | :anywhere    | "u"             | "undo"           | "Undo the last change"
+  save        | :anywhere    | "s"             | "save"           | "Save the plan to its file"
+  save_as     | :anywhere    | "S"             | ""               | "Save it under another name"
   help        | :anywhere    | "?"             | "help"           | "Show this page"
   quit        | :anywhere    | "q"             | "quit"           | "Print the report and quit"
 }
 
 const key_style = Style { color: :cyan, bold: true }
+
+const heading_style = Style { bold: true }
 
 const procedure = """
   The first motion is the standing text, and other orders keep it first. Lines are put from the top down, each after its own amendments are settled. A tie keeps the standing text. ↑ ↓ select.
@@ -38,7 +43,7 @@ const procedure = """
 
 pub fn key_row(scope: Scope) {
   var runs = List<Run>()
-  for hint in Hint.all.filter(hint => hint.scope == scope) {
+  for hint in Hint.all.filter(hint => hint.scope == scope and not hint.word.is_empty()) {
     runs.push(Run { text: " {hint.keys}", style: key_style })
     runs.push(Run { text: " {hint.word} ", style: ui.theme().muted })
   }
@@ -47,13 +52,15 @@ pub fn key_row(scope: Scope) {
 }
 
 pub fn dialog(edit app: App) {
-  ui.dialog("help", "Help (Esc closes)", width: :fixed(72), () => {
+  ui.dialog("help", "Help (Esc closes)", width: :fixed(78), () => {
     ui.text(procedure)
+
+    // Each heading is beside its keys, so that they all fit on 24 rows.
     for scope in [Scope.outline, Scope.blocs, Scope.anywhere] {
-      ui.label(scope.title, style: Style { bold: true, underline: true })
-      for hint in Hint.all.filter(hint => hint.scope == scope) {
+      for at, hint in Hint.all.filter(hint => hint.scope == scope) {
         ui.row(() => {
-          ui.label("  {hint.keys}", style: key_style, width: :fixed(9))
+          ui.label(if at == 0 { scope.title } else { "" }, style: heading_style, width: :fixed(16))
+          ui.label(hint.keys, style: key_style, width: :fixed(7))
           ui.text(hint.meaning, width: :fill)
         })
       }

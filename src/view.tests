@@ -485,6 +485,13 @@ test "? explains the keys, which do nothing until it's closed" {
   expect after("x?{escape}d").outline() == "B .C D .E"
 }
 
+test "the keys for saving are listed, and the whole help still fits on 24 rows" {
+  expect after("x").screen.contains("s save")
+  shown = after("x?").screen
+  expect shown.contains("Help (Esc closes)") and shown.contains("Print the report and quit")
+  expect shown.contains("s      Save the plan") and shown.contains("S      Save it under")
+}
+
 test "q asks first if there's work to lose" {
   expect after(each("q", "xqy")).session.has_quit()
   expect not after(each("xq", "xqny", "xq{escape}y", "bStaff\r3\r\rq")).session.has_quit()
