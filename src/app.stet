@@ -125,6 +125,9 @@ pub fn App.submit_title(edit self) {
     }
   }
 
+  // Otherwise the plan could be saved, but never opened.
+  if not version.fits_in_file() { return @notice.add("Every letter up to ZZZ is taken.") }
+
   is_new = form.purpose is not :rename(_)
   @dialog = none
   @adopt(plan)

@@ -14,9 +14,13 @@ pub Version is Shown {
   }
 }
 
+const max_capitals = 3
+
+pub fn Version.fits_in_file(self) -> Bool { "{self}".size <= max_capitals }
+
 // Reads one to three capitals.
 pub fn Version.from_letter(letter: Str) -> Version? {
-  if not 1 <= letter.size <= 3 { return none }
+  if not 1 <= letter.size <= max_capitals { return none }
 
   var position = 0
   for byte in letter.bytes {

@@ -1,43 +1,12 @@
 #!/usr/bin/env python3
 """Types into the built program, $PROGRAM, while its report is going to a file."""
-import fcntl
 import os
-import pty
 import random
 import re
-import struct
-import subprocess
-import termios
-import threading
+
+from driver import read, report_on, run
 
 VERSIONS, BLOCS = 60, 40
-
-
-def run(keys, path):
-    """Returns the exit code, and all that the terminal was sent."""
-    keyboard, terminal = pty.openpty()
-    fcntl.ioctl(terminal, termios.TIOCSWINSZ, struct.pack("4H", 24, 80, 0, 0))
-    with open(path, "w") as output:
-        program = subprocess.Popen(
-            [os.environ["PROGRAM"]], stdin=terminal, stdout=output, stderr=terminal,
-            start_new_session=True, preexec_fn=lambda: fcntl.ioctl(0, termios.TIOCSCTTY, 0))
-    os.close(terminal)
-
-    screen = b""
-    while b"Outline" not in screen:
-        screen += os.read(keyboard, 4096)
-
-    def type_keys():
-        with open(keyboard, "wb", closefd=False) as typist:
-            typist.write(keys.encode())
-
-    threading.Thread(target=type_keys, daemon=True).start()
-    try:
-        while chunk := os.read(keyboard, 65536):
-            screen += chunk
-    except OSError:
-        pass  # On Linux, this is how a read says that the program has closed the terminal.
-    return program.wait(), screen.decode()
 
 
 def chains(steps):
@@ -62,10 +31,11 @@ def check_large_board():
 
     keys = "m" + "".join(f"Text\r{rng.choice('ma')}" for _ in letters[1:]) + "Text\r"
     keys += "".join(f"bBloc\r{size}\r{' '.join(order)}\r" for size, order in blocs)
-    code, _ = run(keys + "qy", "report.txt")
-    with open("report.txt") as file:
-        report = file.read()
+    code, _ = run(keys + "qsboard.txt\r", "report.txt")
+    report = read("report.txt")
     assert code == 0 and "\x1b" not in report
+    assert report.startswith(read("board.txt") + "\nResult\n")
+    assert report_on("board.txt") == report_on("report.txt") == report
 
     votes = re.findall(r"Replace (\w+) \(Text\) with (\w+) \(Text\)\?\n +(\d+) for, (\d+) ag", report)
     assert len(votes) == VERSIONS - 1
@@ -102,6 +72,12 @@ def check_full_disk():
     assert "Maintainers (5 members): B > C > D = E > A" in screen
 
 
+def check_report_from_ctrl_c():
+    code, _ = run("x\x03", "interrupted.txt")
+    assert code == 130 and report_on("interrupted.txt") == read("interrupted.txt") != ""
+
+
 check_large_board()
+check_report_from_ctrl_c()
 if os.path.exists("/dev/full"):
     check_full_disk()
