@@ -86,6 +86,15 @@ pub type SaveOutcome = saved | needs_consent | failed
 
 // Once a save has succeeded, `path` is the plan's file.
 pub fn App.save(edit self, path: Path, may_replace: Bool) -> SaveOutcome {
+  claim identical(@plan, old @plan) and identical(@history, old @history)
+  claim before plan_file.save(_, text, _, _) { text == saved_form(old @plan) }
+  claim (result is :saved) == any plan_file.save(_, _, _, _) returned file { file is not none }
+  claim if result is :saved {
+    not @is_unsaved
+  } else {
+    identical(@file, old @file) and identical(@last_saved, old @last_saved)
+  }
+
   text = saved_form(@plan)
   written = plan_file.save(path, text, @file, may_replace) catch error {
     @notice = "The plan can't be saved: {error.reason}."

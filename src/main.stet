@@ -12,6 +12,7 @@ import ./plan { Plan }
 import ./plan_file { PlanFile }
 import ./plan_text { BadLine }
 import ./report
+import ./saving
 import ./view
 
 // Shows whether the order of voting on rival amendments would decide the result.
@@ -21,6 +22,11 @@ data Options {
 } where file is not none or not only_reports, "--report needs a FILE"
 
 Options is cli.Cli { file as "FILE", only_reports as "--report" }
+
+// Nothing but a save changes a file, and only the key s and the dialogs for saving lead to one.
+claim never uses files except [files.read, plan_file.save]
+claim never uses plan_file.save except [App.save]
+claim never uses App.save except [saving.save, saving.name_dialog, saving.replace_dialog]
 
 // How long the program has to finish after a signal such as SIGTERM.
 const time_to_stop = 5s

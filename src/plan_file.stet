@@ -24,6 +24,26 @@ pub fn open(path: Path) -> (Plan, PlanFile) {
 // Unless `may_replace` is set, this returns none in place of overwriting what the chair hasn't
 // seen.
 pub fn save(path: Path, text: Str, own: PlanFile?, may_replace: Bool) -> PlanFile? {
+  // Every write is of a whole file, and of this one.
+  claim never uses files except [files.read, Snapshot.replace_if_unchanged]
+  claim before Snapshot.replace_if_unchanged(_, target, _) { identical(target, path) }
+
+  // Without her consent, nothing is overwritten but what she last opened or saved, or this text.
+  claim before Snapshot.replace_if_unchanged(seen, _, _) {
+    if seen.bytes is some(lost) and not may_replace {
+      lost == text.bytes
+        or (own is some(file) and file.contents is some(known) and lost == known.value)
+    }
+  }
+
+  // It never passes for saved unless this text was written.
+  claim if succeeds and result is some(file) {
+    identical(file.path, path)
+      and file.contents is some(known)
+      and known.value == text.bytes
+      and any Snapshot.replace_if_unchanged(_, _, written) returned _ { written == text.bytes }
+  }
+
   kind = io.stat(path)?.kind
   if kind == :folder { fail io.error(path, :is_folder) }
 

@@ -14,6 +14,9 @@ pub fn save(edit app: App, then: AfterSave) {
 pub fn ask_for_name(edit app: App, then: AfterSave) { app.dialog = :file_name(NameForm { then }) }
 
 fn attempt(edit app: App, request: SaveRequest, may_replace: Bool = false) {
+  // Her work is never lost by quitting after a save that didn't happen.
+  claim before ui.quit() { App.save returned :saved }
+
   app.dialog = none
   match app.save(request.path, may_replace) {
     :saved => if request.then is :quit { ui.quit() }
