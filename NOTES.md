@@ -59,7 +59,10 @@ None.
 - A save asks before it replaces a file, unless that's the plan's own file, under any of its names, and
   has the very bytes that were last opened or saved.
 - A name that's typed for a save is read like a title, and may be any path. `~` isn't expanded, and no
-  folder is made. A save to a folder, a pipe or a device fails.
+  folder is made. A save to a folder, a pipe or a device fails, and so does one over a file that
+  can't be read.
+- If a save fails at its last step, when the new plan is already in place, the old contents are put
+  back. If the disk fails at that too, the file may hold all of the new plan.
 - `q` asks only if the plan is unsaved, and Ctrl-C never asks. The report is also printed
   after Ctrl-C (exit code 130), a closed terminal, SIGTERM, SIGINT or SIGQUIT. If it can't be written,
   it goes to standard error and the exit code is 1.

@@ -6,8 +6,10 @@ program plays out the two-way votes, compares the winner with every rival, says 
 win in another order, and notes any circular majorities.
 
     stet build
-    tmp/main                 # prints the agenda and the report when you quit
-    tmp/main > agenda.txt    # the same, into a file
+    tmp/main                      # prints the agenda and the report when you quit
+    tmp/main > agenda.txt         # the same, into a file
+    tmp/main plan.txt             # opens a plan, or starts one that will be saved there
+    tmp/main --report plan.txt    # just prints its report, and needs no terminal
 
 Press `x` for an example, whose report begins:
 
@@ -18,7 +20,7 @@ Press `x` for an example, whose report begins:
 
 | Where | Keys |
 |-|-|
-| Anywhere | `m` adds a motion, `b` adds a bloc, Tab goes to the next panel, `u` undoes, `?` helps and `q` quits |
+| Anywhere | `m` adds a motion, `b` adds a bloc, Tab goes to the next panel, `u` undoes, `s` saves, `S` saves under another name, `?` helps and `q` quits |
 | Outline | ↑ ↓ select, `a` adds an amendment, `e` renames, `[` `]` reorder, → ← nest and unnest, `d` deletes, and `w` rearranges the outline so that the selected version wins, with the same first motion |
 | Blocs | ↑ ↓ select, `e` edits, `+` `-` change the size, Space marks a bloc absent or present, and `d` deletes |
 | Report | ↑ ↓, Page Up and Page Down scroll |
@@ -35,7 +37,30 @@ standing, B could win too." To try one, move it to the top yourself.
 On the screen, a line that's more than five deep has its depth as a number, as in `17 └ R`.
 
 A ranking is written as `B > A = C`. Versions that are left out come last together, and a bloc
-abstains between equals. Nothing is kept between runs.
+abstains between equals. The forms also take what the report prints: `B > rest`, `no preferences`
+and a size such as `1,200`.
+
+## Saving and opening
+A plan's file is the Outline and Blocs parts of its report, in UTF-8, so it can be sent to a colleague
+or corrected in a text editor:
+
+    Outline
+      A (Current policy)
+      B (Pay maintainers)
+        C (Cap each grant)
+
+    Blocs
+      Maintainers (1,200 members): B > C > rest
+      Users (1 member, absent): no preferences
+
+Everything from a "Result" heading on is ignored, so a printed report opens too. Blank lines, spaces at
+a line's end, Windows line ends and a byte order mark don't matter. A letter is one to three capitals.
+A file with any mistake is refused with exit code 1, and a message that names the first bad line.
+
+Nothing saves by itself. The report's panel has the file's name in its title, with "unsaved" while the
+plan differs from the one last opened or saved. Only then does `q` ask first, and offer to save. A save
+asks before it replaces a file, unless that's the plan's own and nobody else has changed it. If a save
+fails, the screen says why, and the old file is kept.
 
 ## What's proved
 - In every vote, each bloc that's present votes as its ranking says, and for, against and abstaining
@@ -62,9 +87,18 @@ abstains between equals. Nothing is kept between runs.
 - The report has a paragraph for each version that would beat the winner, for each circle and, if
   there's a rival, for the verdict on the order and for any versions that need another standing text.
   The report that the screen draws from is always the one for the current outline and blocs.
+- All of that holds for a plan that's opened, as for one that's typed.
+- Only a save changes a file, and only the file that it was given. Unless it's told that it may replace
+  that file, it writes only where it expects no file, or just what was last opened or saved, or else to
+  take back its own failed write. The library that compares and replaces the file is only tested.
+- A save counts as done only once the current plan's text has been written, and "save and quit" quits
+  only then. Saving leaves the plan and the undo history alone, and a save that doesn't happen leaves
+  the plan with the file that it had.
+- The plan is marked as unsaved just when its text differs from the text that's remembered as last
+  opened or saved.
 
-These proofs are about the results that the program works out. Reading what's typed, and putting the
-results into words, are only tested. Nor do the proofs rule out a panic or a hang.
+These proofs are about the results that the program works out. Reading what's typed or opened, and
+putting the results into words, are only tested. Nor do the proofs rule out a panic or a hang.
 
 ## What's checked on every call
 A library searches for the circles, and the program checks its answers and panics at a wrong one.
@@ -74,6 +108,11 @@ checks never fail is only tested.
 
 ## What's only tested
 - Reading a title, a name, a size or a ranking from what's typed or pasted.
+- That a saved plan or a printed report opens as the same plan, for generated plans with awkward titles
+  and names, and that a bad file is refused at the right line.
+- That a file holds all of the old plan or all of the new one after a power cut at any step of a save,
+  and the old one if any one step fails.
+- Which keys save, and when "Replace?" is asked.
 - The report's words, letters and numbers, including which version it names as the winner. For
   generated boards, the "would beat" lines, the verdict on the order and the line about another
   standing text on the screen, and the counts in the printed circles, are compared with a slow model.
@@ -85,5 +124,6 @@ checks never fail is only tested.
 - The screen, undo, printing and the keys, including that a key acts on the selected line or bloc.
 
 A script enters 60 versions and 40 blocs into the built program, and works out the counts, the circles
-and the "could win" list again. There's no limit on either, but at 200 versions and 100 blocs each
-change takes a second or two.
+and the "could win" list again. It also saves that plan and opens it. The only limit is that the
+letters end at ZZZ, which slow/last_letter.py checks, but at 200 versions and 100 blocs each change
+takes a second or two.
