@@ -89,8 +89,9 @@ fails, the screen says why, and the old file is kept.
   The report that the screen draws from is always the one for the current outline and blocs.
 - All of that holds for a plan that's opened, as for one that's typed.
 - Only a save changes a file, and only the file that it was given. Unless it's told that it may replace
-  that file, it writes only where it expects no file, or just what was last opened or saved, or else to
-  take back its own failed write. The library that compares and replaces the file is only tested.
+  that file, it writes only where it expects no file, or one that holds just what was last opened
+  or saved, or the very text that it's saving. That the file is then compared and replaced in one
+  piece is only tested.
 - A save counts as done only once the current plan's text has been written, and "save and quit" quits
   only then. Saving leaves the plan and the undo history alone, and a save that doesn't happen leaves
   the plan with the file that it had.
