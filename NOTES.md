@@ -1,7 +1,9 @@
 # Notes
 
 ## Open questions
-None.
+- What should be listed when the majorities go round, but never in three? Ties allow that, as with
+  `A > B > C > D`, `B > C > D > A`, `C > D > A > B` and `D > A > B > C`. A list of just the circles of
+  three would be empty, and rule 6 says that I'm told. So for now one longer circle is listed.
 
 ## Rules that must always hold
 1. Votes for, votes against and abstentions add up to the members taking part, and everyone votes
@@ -21,6 +23,9 @@ None.
     rankings and absences, whatever I typed in them.
 11. A file changes only when I save to it, and then holds all of the old plan or all of the new one.
 12. Every rule for a plan that I typed holds for one that I opened.
+13. No circle of three that's left out is stronger than one that's listed.
+14. The circles of three that are listed, and the number that I'm told are left out, add up to all the
+    circles of three that there are.
 
 ## Other rules
 - A version keeps its letter when it moves. A new one gets the first free letter, and every bloc puts
@@ -43,8 +48,14 @@ None.
   Nesting has no limit.
 - If only the winner could win but it ties with a rival, the report says that it's the standing text
   and that no rival beats it.
-- Only outright majorities make a circle. There can be very many circles, so the report lists enough
-  of them to show each circular majority at least once.
+- Only outright majorities make a circle. The report lists the five strongest circles of three, and
+  says how many more there are, without commas. A circle is as strong as its smallest margin of votes
+  for over votes against.
+- A circle starts from its earliest letter, where Z comes before AA. Equally strong circles go by
+  their first letter, then their second and then their third, whatever the outline's order.
+- A longer circle is listed only if there's no circle of three, and then just one, with no count of
+  others. It's the shortest through the earliest letter that's in any circle, and equally short ones
+  go by their letters.
 - For a version that could win only under another standing text, `w` changes nothing and says so.
 - `w` may nest to any depth, but on the example it goes no deeper than an amendment to an amendment.
 - A key that's pressed with Alt is never a command, and never closes a form. Terminals send Alt as
