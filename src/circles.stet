@@ -1,5 +1,6 @@
 // Finds circular majorities, as when A beats B, B beats C and C beats A.
 import graph { Graph }
+import ./shortlist { Shortlist, Trio }
 import ./version { Version }
 import ./voting { Bloc, Tally, beats, count_votes, is_true_count }
 
@@ -29,80 +30,76 @@ pub spec fn goes_round(blocs: [Bloc], versions: [Version], ring: [Version]) -> B
   }
 }
 
-pub spec fn shows(circles: [Circle], winner: Version, loser: Version) -> Bool {
-  any circle in circles {
-    any step in circle { step.winner == winner and step.loser == loser }
-  }
-}
+// For each position in `versions`, the positions of some that it beats, and by how many votes.
+type Margins = List<Map<Int, i128>>
 
-pub spec fn shows_all_of(circles: [Circle], ring: [Version]) -> Bool {
-  every at, version in ring { shows(circles, version, ring[following(at, ring.size)]) }
-}
-
-// There can be exponentially many circles, so this returns just enough to show every majority
-// that's part of one. Each is the shortest through some majority, and starts at its version that
-// comes first in `versions`.
-//
-// The graph library makes no claims about its components or paths. So these claims rest on checking
-// its answers, and a wrong one panics.
+// Returns the strongest circles of three, with the strongest first. `versions` is in the order of
+// their letters.
 pub fn find_circles(versions: [Version], blocs: [Bloc]) -> List<Circle> {
   claim every circle in result { is_real(blocs, versions, circle) }
   claim every ring: List<Version> {
-    if goes_round(blocs, versions, ring) { shows_all_of(result, ring) }
+    if not ring.is_empty() and goes_round(blocs, versions, ring) { not result.is_empty() }
   }
 
+  margins = circular_margins(versions, blocs)
+  strongest = circles_of_three(margins)
+
+  // With ties, the majorities can go round though no three do, and the chair still has to be told.
+  if strongest.kept.is_empty() and shortest_from_earliest(margins) is some(path) {
+    return [circle_along(path, versions, blocs)]
+  }
+
+  strongest.kept.map(trio => circle_along([trio.first, trio.second, trio.third], versions, blocs))
+}
+
+// Returns the majorities that are part of some circle. Only these are searched for circles of
+// three, so a large plan that has few of them stays quick.
+//
+// The graph library makes no claims about its components or paths. So the claims here rest on
+// checking its answers, and a wrong one panics.
+fn circular_margins(versions: [Version], blocs: [Bloc]) -> Margins {
   beaten = versions.map(version => beaten_by(version, versions, blocs))
-  majorities = Graph.of_lists(beaten)
-  components = majorities.strongly_connected_components().labels
-  var circles = List<Circle>(), shown = Set<(Version, Version)>()
+  components = Graph.of_lists(beaten).strongly_connected_components().labels
+  var margins = Margins()
   for winner, losers in beaten {
-    invariant every one in 0..winner {
-      every other in beaten[one] { is_accounted_for(versions, components, shown, one, other) }
-    }
-
-    for at, loser in losers {
-      invariant every pair in shown { shows(circles, pair.0, pair.1) }
-      invariant every one in 0..winner {
-        every other in beaten[one] { is_accounted_for(versions, components, shown, one, other) }
-      }
-
-      invariant every other in losers[..at] {
-        is_accounted_for(versions, components, shown, winner, other)
-      }
-
+    var wins = Map<Int, i128>()
+    for loser in losers {
       if components[winner] < components[loser] { panic("no majority leads to a later component") }
-      majority = (versions[winner], versions[loser])
-      if components[winner] > components[loser] or shown.has(majority) { continue }
+      if components[winner] == components[loser] {
+        wins[loser] = count_votes(blocs, versions[winner], versions[loser]).margin()
+      }
+    }
 
-      path = majorities.shortest_path(loser, node => node == winner)
-        else panic("each node in a component reaches the others")
-      first = path.find_min_by(node => node) else panic("a path includes its ends")
-      circle = circle_along(path[first..] + path[..first], versions, blocs)
-      shown.extend(circle.map(step => (step.winner, step.loser)))
-      if not shown.has(majority) { panic("a path includes its ends") }
-      circles.push(circle)
+    margins.push(wins)
+  }
+
+  margins
+}
+
+// Meets each circle once, at its earliest letter.
+fn circles_of_three(margins: Margins) -> Shortlist {
+  var strongest = Shortlist.new()
+  for first, wins in margins {
+    for second, opening in wins {
+      if second < first { continue }
+      for third, middle in margins[second] {
+        if third < first { continue }
+        closing = margins[third].get(first) else continue
+        strongest.offer(Trio { first, second, third, strength: min(opening, min(middle, closing)) })
+      }
     }
   }
 
-  // No majority climbs, so none in a ring can lead down either, and each has been shown.
-  prove every ring: List<Version> {
-    if goes_round(blocs, versions, ring) { shows_all_of(circles, ring) }
-  } by {
-    nodes = ring.map(version => versions.find(version) else 0)
-    prove every at in 0..ring.size {
-      0 <= nodes[at] < versions.size and versions[nodes[at]] == ring[at]
-    }
+  strongest
+}
 
-    prove every at in 0..ring.size { beaten[nodes[at]].has(nodes[following(at, ring.size)]) }
-    prove every at in 0..ring.size {
-      is_accounted_for(versions, components, shown, nodes[at], nodes[following(at, ring.size)])
-    }
-
-    stays_level(nodes.map(node => Int(components[node])))
-    prove every at in 0..ring.size { shown.has((ring[at], ring[following(at, ring.size)])) }
-  }
-
-  circles
+// Returns the shortest circle through the earliest version that's in any.
+fn shortest_from_earliest(margins: Margins) -> List<Int>? {
+  first = try margins.find_where(wins => not wins.is_empty())
+  majorities = Graph.of_lists(margins.map(wins => wins.keys()))
+  path = majorities.shortest_path(first, node => margins[node].has(first))
+    else panic("each node in a component reaches the others")
+  path
 }
 
 // Returns the positions in `versions` of those that this one beats.
@@ -130,28 +127,4 @@ fn circle_along(path: [Int], versions: [Version], blocs: [Bloc]) -> Circle {
 
   if not circle.all(step => step.tally.is_carried()) { panic("a path follows the majorities") }
   circle
-}
-
-// A majority either leads down to an earlier component, or stays in its own and has been shown.
-spec fn is_accounted_for(
-  versions: [Version],
-  components: [u32],
-  shown: Set<(Version, Version)>,
-  winner: Int,
-  loser: Int,
-) -> Bool {
-  0 <= winner < versions.size == components.size
-    and 0 <= loser < versions.size
-    and (components[winner] > components[loser]
-      or (components[winner] == components[loser]
-        and shown.has((versions[winner], versions[loser]))))
-}
-
-// A walk that never climbs, and ends where it began, never went down either.
-proof fn stays_level(heights: [Int]) {
-  require every at, height in heights { height >= heights[following(at, heights.size)] }
-
-  claim every height in heights { height == heights[0] }
-
-  prove every at in 0..heights.size { heights[at] <= heights[0] }
 }

@@ -25,6 +25,31 @@ test "a circle of four is found when its diagonals are ties" {
   expect circles_among(4, blocs) == ["ABCD"]
 }
 
+// Each bloc starts one group further on, and is indifferent within a group.
+fn taking_turns(groups: [Str]) -> List<Bloc> {
+  List.filled_by(groups.size, at => bloc(1, "{groups[at..].join(" ")} {groups[..at].join(" ")}"))
+}
+
+test "with no circle of three, one longer circle is given, from the earliest letter in any" {
+  expect circles_among(6, taking_turns(["F", "C = E", "B", "D"])) == ["BDFC"]
+}
+
+test "a longer circle isn't given beside a circle of three" {
+  // A to D go round in four, and E to G in three.
+  blocs = ["A B C D", "B C D A", "C D A B", "D A B C"].flat_map(
+    top => ["E F G", "F G E", "G E F"].map(rest => bloc(1, "{top} {rest}"))
+  )
+  expect circles_among(4, blocs) == ["ABCD"] and circles_among(7, blocs) == ["EFG"]
+}
+
+test "margins that are too large for 64 bits are still compared" {
+  most = Int.max_value()
+  blocs = taking_turns(["A", "B", "C = D"]).map(one => Bloc { ..one, members: most })
+  nudges = [bloc(1, "A B C D"), bloc(1, "B D A = C"), bloc(1, "C = D A B")]
+  expect circles_among(4, blocs + blocs) == ["ABC", "ABD"]
+  expect circles_among(4, blocs + blocs + nudges) == ["ABD", "ABC"]
+}
+
 // Returns the majorities that a chain of other majorities leads back from.
 fn circular_majorities(versions: [Version], blocs: [Bloc]) -> Set<(Version, Version)> {
   pairs = versions.flat_map(one => versions.map(other => (one, other)))
@@ -39,17 +64,23 @@ fn circular_majorities(versions: [Version], blocs: [Bloc]) -> Set<(Version, Vers
   Set.of(majorities.filter(((one, other)) => chains.has((other, one))))
 }
 
-test "the circles show every circular majority, and nothing else" (samples: List<SampleBloc>) {
-  // Random blocs seldom make a circle by themselves.
-  blocs = blocs_of(samples) + if each(false, true) { divided_board() } else { [] }
-  var shown = Set<(Version, Version)>()
-  for circle in find_circles(first_versions(5), blocs) {
+// Boards whose majorities go round in threes, only in fours, and not at all.
+fn board_with(samples: [SampleBloc]) -> List<Bloc> {
+  blocs_of(samples) + each(divided_board(), taking_turns(["A", "B = E", "C", "D"]), [])
+}
+
+test "a circle is given just when there is one, and passes each version once" (
+  samples: List<SampleBloc>,
+) {
+  blocs = board_with(samples)
+  circular = circular_majorities(first_versions(5), blocs)
+  circles = find_circles(first_versions(5), blocs)
+  expect circles.is_empty() == circular.is_empty()
+  for circle in circles {
     expect Set.of(circle.map(step => step.winner)).size == circle.size
     for at, step in circle {
       expect step.loser == circle[(at + 1) % circle.size].winner
-      shown.add((step.winner, step.loser))
+      expect circular.has((step.winner, step.loser))
     }
   }
-
-  expect shown == circular_majorities(first_versions(5), blocs)
 }

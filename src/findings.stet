@@ -1,5 +1,5 @@
 // Everything that the report has to say about an outline, before it's put into words.
-import ./circles { Circle, find_circles, goes_round, is_real, shows_all_of }
+import ./circles { Circle, find_circles, goes_round, is_real }
 import ./meeting { Meeting, Vote, challenges, play }
 import ./orders { cannot_win, contenders, is_shut_out, no_order_elects_another }
 import ./orders { only_a_successor_wins, successors, winning_order }
@@ -91,14 +91,16 @@ pub fn examine(outline: Outline, blocs: [Bloc]) -> Findings? {
     }
   }
 
-  // Every circle is real, and if the majorities go round in any ring, each of its steps is shown.
+  // Every circle is real, and if the majorities go round in any ring, there's a circle to show.
   claim if result is some(found) {
     every circle in found.circles { is_real(blocs, outline.versions(), circle) }
   }
 
   claim if result is some(found) {
     every ring: List<Version> {
-      if goes_round(blocs, outline.versions(), ring) { shows_all_of(found.circles, ring) }
+      if not ring.is_empty() and goes_round(blocs, outline.versions(), ring) {
+        not found.circles.is_empty()
+      }
     }
   }
 

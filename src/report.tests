@@ -1,6 +1,7 @@
 import ./helpers { SampleBloc, bloc, blocs_of, divided_board, first_versions }
 import ./helpers { divided_samples, example_file, model_tally }
 import ./outline { Move }
+import ./plan_text
 import ./voting { count_votes }
 
 // Returns a plan of motions whose titles are "a", "b" and so on.
@@ -126,4 +127,115 @@ test "each circle that's printed closes, and has a model's counts" (extra: [Samp
       expect tally.in_favor > tally.against
     }
   }
+}
+
+// Returns the printed lines under "Circular majorities", without their two spaces.
+fn circle_lines(plan: Plan) -> List<Text> {
+  text = printed(plan)
+  (_, list) = text.cut_text("\nCircular majorities\n")
+  (list else "").lines().map(line => "{line.strip_prefix("  ") else panic("it isn't indented")}")
+}
+
+test "the example's circles are the same in any order of voting" {
+  var plan = Plan.example()
+  match each("as it is", "for B", "with D first") {
+    "for B" => expect plan.arrange_for(lettered("B"))
+    "with D first" => expect plan.move(3, :earlier) and plan.move(1, :earlier)
+    else => {}
+  }
+
+  expect circle_lines(plan) == [
+    "A beats B by 10 to 5, B beats D by 9 to 6 and D beats A by 11 to 4.",
+    "A beats B by 10 to 5, B beats E by 9 to 6 and E beats A by 11 to 4.",
+    "A beats C by 8 to 5, C beats D by 9 to 6 and D beats A by 11 to 4.",
+    "A beats C by 8 to 5, C beats E by 9 to 6 and E beats A by 11 to 4.",
+  ]
+}
+
+fn example_without(row: Size) -> Plan {
+  var plan = Plan.example()
+  plan.replace_bloc(row, Bloc { ..plan.blocs[row], is_present: false })
+  plan
+}
+
+test "an absence leaves the example with one circle, or with none and no heading" {
+  expect circle_lines(example_without(2))
+    == ["A beats B by 6 to 5, B beats C by 9 to 2 and C beats A by 5 to 4."]
+  expect not printed(example_without(0)).contains("ircular")
+}
+
+test "a circle is as strong as its smallest margin" {
+  blocs = [bloc(5, "A D C B"), bloc(6, "C = D B A"), bloc(3, "C A = B D")]
+  expect circle_lines(plan_of(4, blocs)) == [
+    "A beats D by 8 to 6, D beats C by 5 to 3 and C beats A by 9 to 5.",
+    "A beats D by 8 to 6, D beats B by 11 to 3 and B beats A by 6 to 5.",
+  ]
+}
+
+test "five circles of three are all listed, and no line follows them" {
+  blocs = [bloc(4, "D B A E C"), bloc(3, "C B A D E"), bloc(4, "D C B E A"), bloc(6, "E A C D B")]
+  expect circle_lines(plan_of(5, blocs)) == [
+    "A beats C by 10 to 7, C beats B by 13 to 4 and B beats A by 11 to 6.",
+    "B beats E by 11 to 6, E beats C by 10 to 7 and C beats B by 13 to 4.",
+    "A beats D by 9 to 8, D beats B by 14 to 3 and B beats A by 11 to 6.",
+    "A beats D by 9 to 8, D beats E by 11 to 6 and E beats A by 10 to 7.",
+    "C beats D by 9 to 8, D beats E by 11 to 6 and E beats C by 10 to 7.",
+  ]
+}
+
+test "the weakest of six circles is left out" {
+  blocs = [
+    bloc(5, "E A F B D C"),
+    bloc(3, "D A E B C F"),
+    bloc(5, "A C B F D E"),
+    bloc(4, "D C B E F A"),
+  ]
+  expect circle_lines(plan_of(6, blocs)) == [
+    "C beats F by 12 to 5, F beats D by 10 to 7 and D beats C by 12 to 5.",
+    "D beats E by 12 to 5, E beats F by 12 to 5 and F beats D by 10 to 7.",
+    "A beats B by 13 to 4, B beats E by 9 to 8 and E beats A by 9 to 8.",
+    "A beats C by 13 to 4, C beats E by 9 to 8 and E beats A by 9 to 8.",
+    "A beats D by 10 to 7, D beats E by 12 to 5 and E beats A by 9 to 8.",
+  ]
+}
+
+test "the three weakest of eight circles are left out" {
+  blocs = [
+    bloc(2, "D A B F C E"),
+    bloc(4, "F A E C B D"),
+    bloc(3, "C F A E D B"),
+    bloc(6, "E B C D F A"),
+  ]
+  expect circle_lines(plan_of(6, blocs)) == [
+    "A beats E by 9 to 6, E beats C by 10 to 5 and C beats A by 9 to 6.",
+    "C beats F by 9 to 6, F beats E by 9 to 6 and E beats C by 10 to 5.",
+    "A beats B by 9 to 6, B beats C by 8 to 7 and C beats A by 9 to 6.",
+    "A beats B by 9 to 6, B beats D by 10 to 5 and D beats A by 8 to 7.",
+    "A beats B by 9 to 6, B beats F by 8 to 7 and F beats A by 13 to 2.",
+  ]
+}
+
+test "Z comes before AA, whatever the outline's order" {
+  file = """
+    Outline
+      AA (aa)
+      Z (z)
+      C (c)
+      B (b)
+    Blocs
+      One (1 member): B > Z = AA > C
+      Two (1 member): Z = AA > C > B
+      Three (1 member): C > B > Z = AA
+    """
+  expect circle_lines(plan_text.parse(file)) == [
+    "B beats Z by 2 to 1, Z beats C by 2 to 1 and C beats B by 2 to 1.",
+    "B beats AA by 2 to 1, AA beats C by 2 to 1 and C beats B by 2 to 1.",
+  ]
+}
+
+test "I'm still told of a circle when ties leave no circle of three" {
+  plan = plan_of(4, ["A B C D", "B C D A", "C D A B", "D A B C"].map(ranking => bloc(1, ranking)))
+  expect printed(plan).contains("Some majorities are circular, as listed below.")
+  expect circle_lines(plan)
+    == ["A beats B by 3 to 1, B beats C by 3 to 1, C beats D by 3 to 1 and D beats A by 3 to 1."]
 }

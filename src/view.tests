@@ -269,7 +269,15 @@ test "the keys of the focused panel are listed, and fit in 80 columns" {
 }
 
 test "the report scrolls to its end" {
-  expect after("x\t\t\x1b[F").screen.contains("E beats D by 6 to 4")
+  expect after("x\t\t\x1b[F")
+    .report_words()
+    .ends_with(
+      "Circular majorities "
+        + "A beats B by 10 to 5, B beats D by 9 to 6 and D beats A by 11 to 4. "
+        + "A beats B by 10 to 5, B beats E by 9 to 6 and E beats A by 11 to 4. "
+        + "A beats C by 8 to 5, C beats D by 9 to 6 and D beats A by 11 to 4. "
+        + "A beats C by 8 to 5, C beats E by 9 to 6 and E beats A by 11 to 4."
+    )
 }
 
 test "the screen says who could win, and who would beat the winner by how much" {

@@ -13,6 +13,8 @@ pub fn Tally.is_carried(self) -> Bool { @in_favor > @against }
 
 pub fn Tally.is_tied(self) -> Bool { @in_favor == @against }
 
+pub fn Tally.margin(self) -> i128 { @in_favor - @against }
+
 pub Tally is Shown {
   fn text(self) -> Text {
     "{@in_favor} for, {@against} against, {@abstaining} abstaining"

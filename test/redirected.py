@@ -49,14 +49,18 @@ def check_large_board():
     beaten = {one: {other for other in letters if support(one, other) > support(other, one)}
               for one in letters}
     leads_to = chains(beaten)
-    shown = set()
-    for circle in report.split("Circular majorities\n")[1].splitlines():
-        steps = re.findall(r"(\w+) beats (\w+) by (\d+) to (\d+)", circle)
-        for (one, other, in_favor, against), following in zip(steps, steps[1:] + steps[:1]):
-            assert other == following[0]
-            assert (int(in_favor), int(against)) == (support(one, other), support(other, one))
-            shown.add((one, other))
-    assert shown == {(one, other) for one in letters for other in beaten[one] if one in leads_to[other]}
+
+    def steps(circle):
+        return [(one, other, support(one, other), support(other, one))
+                for one, other in zip(circle, circle[1:] + circle[:1])]
+
+    circles = [(first, second, third) for at, first in enumerate(letters)
+               for second in letters[at + 1:] for third in letters[at + 1:]
+               if second in beaten[first] and third in beaten[second] and first in beaten[third]]
+    circles.sort(key=lambda circle: -min(won - lost for _, _, won, lost in steps(circle)))
+    assert report.split("Circular majorities\n")[1].splitlines() == [
+        "  {}, {} and {}.".format(*("{} beats {} by {} to {}".format(*step) for step in steps(circle)))
+        for circle in circles[:5]]
 
     outlasts = chains({one: {other for other in letters if one not in beaten[other]} for one in letters})
     could_win = re.search(r"decides the result: (.*) could win", report)[1]
