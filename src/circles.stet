@@ -9,6 +9,9 @@ pub data Majority { winner: Version, loser: Version, tally: Tally }
 // The loser of each is the winner of the next, and the last leads back to the first.
 pub type Circle = List<Majority>
 
+// `left_out` is the number of circles of three that aren't listed.
+pub data Circles { listed: List<Circle>, left_out: Int = 0 }
+
 pub spec fn following(at: Int, size: Int) -> Int {
   if at + 1 == size { 0 } else { at + 1 }
 }
@@ -35,10 +38,10 @@ type Margins = List<Map<Int, i128>>
 
 // Returns the strongest circles of three, with the strongest first. `versions` is in the order of
 // their letters.
-pub fn find_circles(versions: [Version], blocs: [Bloc]) -> List<Circle> {
-  claim every circle in result { is_real(blocs, versions, circle) }
+pub fn find_circles(versions: [Version], blocs: [Bloc]) -> Circles {
+  claim every circle in result.listed { is_real(blocs, versions, circle) }
   claim every ring: List<Version> {
-    if not ring.is_empty() and goes_round(blocs, versions, ring) { not result.is_empty() }
+    if not ring.is_empty() and goes_round(blocs, versions, ring) { not result.listed.is_empty() }
   }
 
   margins = circular_margins(versions, blocs)
@@ -46,10 +49,14 @@ pub fn find_circles(versions: [Version], blocs: [Bloc]) -> List<Circle> {
 
   // With ties, the majorities can go round though no three do, and the chair still has to be told.
   if strongest.kept.is_empty() and shortest_from_earliest(margins) is some(path) {
-    return [circle_along(path, versions, blocs)]
+    return Circles { listed: [circle_along(path, versions, blocs)] }
   }
 
-  strongest.kept.map(trio => circle_along([trio.first, trio.second, trio.third], versions, blocs))
+  listed = strongest.kept.map(trio => {
+    circle_along([trio.first, trio.second, trio.third], versions, blocs)
+  })
+
+  Circles { listed, left_out: strongest.left_out }
 }
 
 // Returns the majorities that are part of some circle. Only these are searched for circles of

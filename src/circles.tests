@@ -1,7 +1,7 @@
 import ./helpers { SampleBloc, bloc, blocs_of, divided_board, first_versions }
 
 fn circles_among(count: Size, blocs: [Bloc]) -> List<Text> {
-  find_circles(first_versions(count), blocs)
+  find_circles(first_versions(count), blocs).listed
     .map(circle => circle.map(step => "{step.winner}").join(""))
 }
 
@@ -74,7 +74,7 @@ test "a circle is given just when there is one, and passes each version once" (
 ) {
   blocs = board_with(samples)
   circular = circular_majorities(first_versions(5), blocs)
-  circles = find_circles(first_versions(5), blocs)
+  circles = find_circles(first_versions(5), blocs).listed
   expect circles.is_empty() == circular.is_empty()
   for circle in circles {
     expect Set.of(circle.map(step => step.winner)).size == circle.size

@@ -1,5 +1,5 @@
 // Everything that the report has to say about an outline, before it's put into words.
-import ./circles { Circle, find_circles, goes_round, is_real }
+import ./circles { Circles, find_circles, goes_round, is_real }
 import ./meeting { Meeting, Vote, challenges, play }
 import ./orders { cannot_win, contenders, is_shut_out, no_order_elects_another }
 import ./orders { only_a_successor_wins, successors, winning_order }
@@ -17,7 +17,7 @@ pub data Findings {
   possible_winners: List<Version>,
   // The versions that win only under outlines with another first motion.
   winners_under_other_text: List<Version>,
-  circles: List<Circle>,
+  circles: Circles,
 }
 
 // Returns none for an empty outline.
@@ -93,13 +93,13 @@ pub fn examine(outline: Outline, blocs: [Bloc]) -> Findings? {
 
   // Every circle is real, and if the majorities go round in any ring, there's a circle to show.
   claim if result is some(found) {
-    every circle in found.circles { is_real(blocs, outline.versions(), circle) }
+    every circle in found.circles.listed { is_real(blocs, outline.versions(), circle) }
   }
 
   claim if result is some(found) {
     every ring: List<Version> {
       if not ring.is_empty() and goes_round(blocs, outline.versions(), ring) {
-        not found.circles.is_empty()
+        not found.circles.listed.is_empty()
       }
     }
   }

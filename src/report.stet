@@ -1,6 +1,6 @@
 // Puts the findings into words, for the screen and for printing.
 import printf
-import ./circles { Circle }
+import ./circles { Circle, Circles }
 import ./findings { Findings, examine }
 import ./meeting { Vote }
 import ./plan { Plan }
@@ -31,7 +31,11 @@ pub fn report(plan: Plan) -> List<Paragraph> {
   }
 
   claim if examine(plan.outline, plan.blocs) is some(found) {
-    every circle in found.circles { says(result, describe_circle(circle).text) }
+    every circle in found.circles.listed { says(result, describe_circle(circle).text) }
+  }
+
+  claim if examine(plan.outline, plan.blocs) is some(found) {
+    found.circles.left_out <= 0 or says(result, left_out_sentence(found.circles.left_out))
   }
 
   found = examine(plan.outline, plan.blocs) else return []
@@ -39,7 +43,7 @@ pub fn report(plan: Plan) -> List<Paragraph> {
     section("Result", result_paragraphs(plan, found)),
     section("Agenda, with {attendance(plan)} taking part", agenda(plan, found.meeting.votes)),
     section("Each rival against the winner", found.challenges.map(vote => challenge(plan, vote))),
-    section("Circular majorities", found.circles.map(describe_circle)),
+    section("Circular majorities", circle_paragraphs(found.circles)),
   ])
 }
 
@@ -119,7 +123,7 @@ fn result_paragraphs(plan: Plan, found: Findings) -> List<Paragraph> {
 
   paragraphs.append(found.upsets.map(upset => warning(upset_sentence(plan, upset))))
 
-  if not found.circles.is_empty() {
+  if not found.circles.listed.is_empty() {
     paragraphs.push(Paragraph { text: "Some majorities are circular, as listed below." })
   }
 
@@ -182,6 +186,20 @@ fn challenge(plan: Plan, vote: Vote) -> Paragraph {
 
   verb = if vote.tally.is_tied() { "ties with" } else { "loses to" }
   Paragraph { text: "{rival} {verb} {vote.standing}: {vote.tally}." }
+}
+
+fn circle_paragraphs(circles: Circles) -> List<Paragraph> {
+  var paragraphs = circles.listed.map(describe_circle)
+  if circles.left_out > 0 {
+    paragraphs.push(Paragraph { text: left_out_sentence(circles.left_out) })
+  }
+
+  paragraphs
+}
+
+fn left_out_sentence(count: Int) -> Text {
+  if count == 1 { return "There is 1 more circle of three." }
+  "There are {count} more circles of three."
 }
 
 fn describe_circle(circle: Circle) -> Paragraph {

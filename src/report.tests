@@ -1,7 +1,9 @@
+import random
 import ./helpers { SampleBloc, bloc, blocs_of, divided_board, first_versions }
 import ./helpers { divided_samples, example_file, model_tally }
 import ./outline { Move }
 import ./plan_text
+import ./ranking { Ranking }
 import ./voting { count_votes }
 
 // Returns a plan of motions whose titles are "a", "b" and so on.
@@ -183,7 +185,7 @@ test "five circles of three are all listed, and no line follows them" {
   ]
 }
 
-test "the weakest of six circles is left out" {
+test "the weakest of six circles is left out, and counted" {
   blocs = [
     bloc(5, "E A F B D C"),
     bloc(3, "D A E B C F"),
@@ -196,10 +198,11 @@ test "the weakest of six circles is left out" {
     "A beats B by 13 to 4, B beats E by 9 to 8 and E beats A by 9 to 8.",
     "A beats C by 13 to 4, C beats E by 9 to 8 and E beats A by 9 to 8.",
     "A beats D by 10 to 7, D beats E by 12 to 5 and E beats A by 9 to 8.",
+    "There is 1 more circle of three.",
   ]
 }
 
-test "the three weakest of eight circles are left out" {
+test "the three weakest of eight circles are left out, and counted" {
   blocs = [
     bloc(2, "D A B F C E"),
     bloc(4, "F A E C B D"),
@@ -212,6 +215,7 @@ test "the three weakest of eight circles are left out" {
     "A beats B by 9 to 6, B beats C by 8 to 7 and C beats A by 9 to 6.",
     "A beats B by 9 to 6, B beats D by 10 to 5 and D beats A by 8 to 7.",
     "A beats B by 9 to 6, B beats F by 8 to 7 and F beats A by 13 to 2.",
+    "There are 3 more circles of three.",
   ]
 }
 
@@ -238,4 +242,64 @@ test "I'm still told of a circle when ties leave no circle of three" {
   expect printed(plan).contains("Some majorities are circular, as listed below.")
   expect circle_lines(plan)
     == ["A beats B by 3 to 1, B beats C by 3 to 1, C beats D by 3 to 1 and D beats A by 3 to 1."]
+}
+
+// A slow model of the list, from the ticket's words. It tries every three letters.
+fn model_circle_lines(versions: [Version], blocs: [Bloc]) -> List<Text> {
+  var circles = List<(i128, Text)>()
+  for at, first in versions {
+    for second in versions[at + 1..] {
+      for third in versions[at + 1..] {
+        steps = [(first, second), (second, third), (third, first)].map(
+          ((winner, loser)) => (winner, loser, count_votes(blocs, winner, loser))
+        )
+        margins = steps.map(((_, _, tally)) => tally.in_favor - tally.against).sorted()
+        words = steps.map(((winner, loser, tally)) => {
+          "{winner} beats {loser} by {tally.in_favor} to {tally.against}"
+        })
+
+        if margins[0] > 0 {
+          circles.push((margins[0], "{words[0]}, {words[1]} and {words[2]}."))
+        }
+      }
+    }
+  }
+
+  var lines = circles.sorted_by(circle => -circle.0).first_items(5).map(circle => circle.1)
+  if circles.size == 6 { lines.push("There is 1 more circle of three.") }
+  if circles.size > 6 {
+    lines.push("There are {circles.size - 5} more circles of three.")
+  }
+
+  lines
+}
+
+test "the list of circles is a model's" (seed: u64, moves: [(u8, Move); 4]) {
+  var rng = random.new(seed)
+  versions = first_versions(4 + rng.below(10))
+  blocs = List.filled_by(3 + rng.below(4), _ => Bloc {
+    name: "Bloc",
+    members: 2 + rng.below(3),
+    ranking: Ranking { places: Map.of(versions, version => (version, rng.below(12))) },
+    is_present: rng.below(8) > 0,
+  })
+
+  var plan = plan_of(versions.size, blocs)
+  for (choice, move) in moves { _ = plan.move(Int(choice) % versions.size, move) }
+  lines = circle_lines(plan)
+  model = model_circle_lines(versions, blocs)
+
+  // The model knows nothing of the longer circle that stands in when there's none of three.
+  is_longer_circle = lines is [only] and only.count(" beats ") > 3
+  expect model == if is_longer_circle { [] } else { lines }
+}
+
+test "a large number of circles is written like the votes, without commas" {
+  groups = first_versions(33).chunks(11).map(group => group.map(one => "{one}").join(" = "))
+  blocs = List.filled_by(3, at => {
+    ranking = Ranking.parse("{groups[at]} > {groups[(at + 1) % 3]}", first_versions(33))
+    Bloc { name: "Bloc", members: 1, ranking }
+  })
+
+  expect circle_lines(plan_of(33, blocs))[5] == "There are 1326 more circles of three."
 }

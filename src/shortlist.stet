@@ -11,7 +11,7 @@ fn Trio.goes_before(self, other: Trio) -> Bool {
   (@first, @second, @third) < (other.first, other.second, other.third)
 }
 
-pub type Shortlist { pub readonly kept: List<Trio> = [] }
+pub type Shortlist { pub readonly kept: List<Trio> = [], pub readonly left_out: Int = 0 }
 
 pub fn Shortlist.new() -> Shortlist { Shortlist {} }
 
@@ -20,5 +20,8 @@ pub fn Shortlist.offer(edit self, trio: Trio) {
   while at > 0 and trio.goes_before(@kept[at - 1]) { at -= 1 }
 
   @kept.insert(at, trio)
-  @kept.truncate(max_listed)
+  if @kept.size > max_listed {
+    @kept.truncate(max_listed)
+    @left_out += 1
+  }
 }

@@ -280,6 +280,14 @@ test "the report scrolls to its end" {
     )
 }
 
+test "the screen's list of circles ends with the number that are left out" {
+  blocs = ["2\rd a b f c e", "4\rf a e c b d", "3\rc f a e d b", "6\re b c d f a"]
+  keys = "mText\r".repeat(6) + blocs.map(fields => "bBloc\r{fields}\r").join("")
+  expect after("{keys}\t\x1b[F")
+    .report_words()
+    .ends_with("and F beats A by 13 to 2. There are 3 more circles of three.")
+}
+
 test "the screen says who could win, and who would beat the winner by how much" {
   shown = after("x", (each(36, 80, 200), 24)).report_words()
   expect shown.starts_with(

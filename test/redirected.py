@@ -60,7 +60,7 @@ def check_large_board():
     circles.sort(key=lambda circle: -min(won - lost for _, _, won, lost in steps(circle)))
     assert report.split("Circular majorities\n")[1].splitlines() == [
         "  {}, {} and {}.".format(*("{} beats {} by {} to {}".format(*step) for step in steps(circle)))
-        for circle in circles[:5]]
+        for circle in circles[:5]] + [f"  There are {len(circles) - 5} more circles of three."]
 
     outlasts = chains({one: {other for other in letters if one not in beaten[other]} for one in letters})
     could_win = re.search(r"decides the result: (.*) could win", report)[1]
