@@ -1,8 +1,10 @@
 // Finds circular majorities, as when A beats B, B beats C and C beats A.
+part proofs/circles
+
 import graph { Graph }
 import ./shortlist { Shortlist, Trio }
-import ./version { Version }
-import ./voting { Bloc, Tally, beats, count_votes, is_true_count }
+import ./version { Version, is_in_letter_order }
+import ./voting { Bloc, Tally, beats, count_votes, is_true_count, support }
 
 pub data Majority { winner: Version, loser: Version, tally: Tally }
 
@@ -33,22 +35,114 @@ pub spec fn goes_round(blocs: [Bloc], versions: [Version], ring: [Version]) -> B
   }
 }
 
+spec fn margin(blocs: [Bloc], winner: Version, loser: Version) -> Int {
+  support(blocs, winner, loser) - support(blocs, loser, winner)
+}
+
+// Three versions, in the order that a line of the report names them.
+pub type Three = (Version, Version, Version)
+
+pub spec fn is_among(versions: [Version], three: Three) -> Bool {
+  versions.has(three.0) and versions.has(three.1) and versions.has(three.2)
+}
+
+// The majorities go round these versions, starting from the earliest letter.
+pub spec fn is_circle_of_three(blocs: [Bloc], three: Three) -> Bool {
+  (first, second, third) = three
+  first.number < second.number
+    and first.number < third.number
+    and beats(blocs, first, second)
+    and beats(blocs, second, third)
+    and beats(blocs, third, first)
+}
+
+pub spec fn number_of_circles_of_three(blocs: [Bloc], versions: [Version]) -> Int {
+  versions.sum(first => {
+    versions.sum(
+      second => versions.count(third => is_circle_of_three(blocs, (first, second, third)))
+    )
+  })
+}
+
+pub spec fn strength(blocs: [Bloc], three: Three) -> Int {
+  (first, second, third) = three
+  min(margin(blocs, first, second), min(margin(blocs, second, third), margin(blocs, third, first)))
+}
+
+// The stronger comes first, and equally strong ones go by their letters.
+pub spec fn comes_before(blocs: [Bloc], one: Three, other: Three) -> Bool {
+  strength(blocs, one) > strength(blocs, other)
+    or strength(blocs, one) == strength(blocs, other)
+      and (one.0.number, one.1.number, one.2.number)
+        < (other.0.number, other.1.number, other.2.number)
+}
+
+pub spec fn three_of(circle: [Majority]) -> Three? {
+  if circle.size != 3 { return none }
+  (circle[0].winner, circle[1].winner, circle[2].winner)
+}
+
+// Each circle of three starts from its earliest letter, and they're in order, so none is repeated.
+pub spec fn is_in_order(blocs: [Bloc], listed: [Circle]) -> Bool {
+  every at, circle in listed {
+    if three_of(circle) is some(three) {
+      is_circle_of_three(blocs, three) and every earlier in 0..at {
+        three_of(listed[earlier]) is some(other) and comes_before(blocs, other, three)
+      }
+    }
+  }
+}
+
+// It's listed, or else five circles are, which all come before it and are at least as strong.
+pub spec fn is_listed_or_outranked(blocs: [Bloc], listed: [Circle], three: Three) -> Bool {
+  (any circle in listed { three_of(circle) == three })
+    or listed.size == 5 and every circle in listed {
+      three_of(circle) is some(shown)
+        and comes_before(blocs, shown, three)
+        and strength(blocs, three) <= strength(blocs, shown)
+    }
+}
+
 // For each position in `versions`, the positions of some that it beats, and by how many votes.
 type Margins = List<Map<Int, i128>>
 
-// Returns the strongest circles of three, with the strongest first. `versions` is in the order of
-// their letters.
+// Returns the strongest circles of three, or else one longer circle if there is any.
 pub fn find_circles(versions: [Version], blocs: [Bloc]) -> Circles {
+  proved require is_in_letter_order(versions)
+
   claim every circle in result.listed { is_real(blocs, versions, circle) }
   claim every ring: List<Version> {
     if not ring.is_empty() and goes_round(blocs, versions, ring) { not result.listed.is_empty() }
   }
 
+  claim result.listed.size <= 5 and is_in_order(blocs, result.listed)
+
+  // No circle of three that's left out is stronger than one that's listed.
+  claim every three: Three {
+    if is_among(versions, three) and is_circle_of_three(blocs, three) {
+      is_listed_or_outranked(blocs, result.listed, three)
+    }
+  }
+
+  // Those that are listed and those that are left out add up to all that there are.
+  claim result.left_out >= 0
+  claim result.listed.count(circle => circle.size == 3) + result.left_out
+    == number_of_circles_of_three(blocs, versions)
+
+  // A longer circle is listed alone, and only if there's no circle of three.
+  claim every circle in result.listed {
+    circle.size == 3 or result.listed.size == 1 and number_of_circles_of_three(blocs, versions) == 0
+  }
+
   margins = circular_margins(versions, blocs)
   strongest = circles_of_three(margins)
+  proof trios_are_circles(blocs, versions, margins)
+  proof trios_add_up(blocs, versions, margins)
+  proof ring_has_an_entry(blocs, versions, margins)
 
   // With ties, the majorities can go round though no three do, and the chair still has to be told.
   if strongest.kept.is_empty() and shortest_from_earliest(margins) is some(path) {
+    if path.size <= 3 { panic("a circle of three would have been found") }
     return Circles { listed: [circle_along(path, versions, blocs)] }
   }
 
@@ -56,6 +150,7 @@ pub fn find_circles(versions: [Version], blocs: [Bloc]) -> Circles {
     circle_along([trio.first, trio.second, trio.third], versions, blocs)
   })
 
+  proof listed_as_kept(blocs, versions, margins, strongest, listed)
   Circles { listed, left_out: strongest.left_out }
 }
 
@@ -65,12 +160,25 @@ pub fn find_circles(versions: [Version], blocs: [Bloc]) -> Circles {
 // The graph library makes no claims about its components or paths. So the claims here rest on
 // checking its answers, and a wrong one panics.
 fn circular_margins(versions: [Version], blocs: [Bloc]) -> Margins {
+  claim covers_circles(blocs, versions, result)
+
   beaten = versions.map(version => beaten_by(version, versions, blocs))
   components = Graph.of_lists(beaten).strongly_connected_components().labels
   var margins = Margins()
   for winner, losers in beaten {
+    invariant margins.size == winner and has_true_margins(blocs, versions, margins)
+    invariant every one, wins in margins {
+      every other in beaten[one] { is_accounted_for(components, wins, one, other) }
+    }
+
     var wins = Map<Int, i128>()
-    for loser in losers {
+    for at, loser in losers {
+      invariant every other, votes in wins {
+        losers.has(other) and votes == margin(blocs, versions[winner], versions[other])
+      }
+
+      invariant every other in losers[..at] { is_accounted_for(components, wins, winner, other) }
+
       if components[winner] < components[loser] { panic("no majority leads to a later component") }
       if components[winner] == components[loser] {
         wins[loser] = count_votes(blocs, versions[winner], versions[loser]).margin()
@@ -80,24 +188,111 @@ fn circular_margins(versions: [Version], blocs: [Bloc]) -> Margins {
     margins.push(wins)
   }
 
+  // No majority climbs, so none in a ring can lead down either, and each has an entry.
+  prove every ring: List<Int> {
+    if goes_round_at(blocs, versions, ring) { has_all_of(margins, ring) }
+  } by {
+    prove every at, node in ring { beaten[node].has(ring[following(at, ring.size)]) }
+    prove every at, node in ring {
+      is_accounted_for(components, margins[node], node, ring[following(at, ring.size)])
+    }
+
+    stays_level(ring.map(node => Int(components[node])))
+  }
+
   margins
 }
 
 // Meets each circle once, at its earliest letter.
 fn circles_of_three(margins: Margins) -> Shortlist {
+  claim every trio in result.kept { is_trio(margins, trio) }
+  claim every trio: Trio {
+    if is_trio(margins, trio) { result.accounts_for(trio) }
+  }
+
+  claim result.total() == range_list(0, margins.size).sum(first => trios_from(margins, first))
+
   var strongest = Shortlist.new()
-  for first, wins in margins {
-    for second, opening in wins {
-      if second < first { continue }
-      for third, middle in margins[second] {
-        if third < first { continue }
-        closing = margins[third].get(first) else continue
-        strongest.offer(Trio { first, second, third, strength: min(opening, min(middle, closing)) })
+  for first in 0..margins.size {
+    invariant every trio in strongest.kept { is_trio(margins, trio) and trio.first < first }
+    invariant every trio: Trio {
+      if is_trio(margins, trio) and trio.first < first { strongest.accounts_for(trio) }
+    }
+
+    invariant strongest.total() == range_list(0, first).sum(one => trios_from(margins, one))
+
+    spec before = strongest.total()
+    seconds = margins[first].keys()
+    for at, second in seconds {
+      invariant every trio in strongest.kept {
+        is_trio(margins, trio)
+          and (trio.first < first or trio.first == first and seconds[..at].has(trio.second))
       }
+
+      invariant every trio: Trio {
+        if is_trio(margins, trio)
+            and (trio.first < first or trio.first == first and seconds[..at].has(trio.second)) {
+          strongest.accounts_for(trio)
+        }
+      }
+
+      invariant strongest.total()
+        == before + seconds[..at].sum(one => trios_along(margins, first, one))
+
+      offer_circles_along(edit strongest, margins, first, second)
     }
   }
 
   strongest
+}
+
+// Offers each circle of three that begins with this majority.
+fn offer_circles_along(edit strongest: Shortlist, margins: Margins, first: Size, second: Int) {
+  proved require every trio in strongest.kept { trio.first != first or trio.second != second }
+
+  claim every trio in strongest.kept {
+    (old strongest).kept.has(trio)
+      or is_trio(margins, trio) and trio.first == first and trio.second == second
+  }
+
+  claim every trio: Trio {
+    if (old strongest).accounts_for(trio)
+        or is_trio(margins, trio) and trio.first == first and trio.second == second {
+      strongest.accounts_for(trio)
+    }
+  }
+
+  claim strongest.total() == (old strongest).total() + trios_along(margins, first, second)
+
+  if second < first { return }
+  opening = margins[first][second]
+  onward = margins[second]
+  for third, middle in onward {
+    invariant every trio in strongest.kept {
+      (old strongest).kept.has(trio)
+        or is_trio(margins, trio)
+          and trio.first == first
+          and trio.second == second
+          and not _rest.has(trio.third)
+    }
+
+    invariant every trio: Trio {
+      if (old strongest).accounts_for(trio)
+          or is_trio(margins, trio)
+            and trio.first == first
+            and trio.second == second
+            and not _rest.has(trio.third) {
+        strongest.accounts_for(trio)
+      }
+    }
+
+    invariant strongest.total() + _rest.keys().count(one => closes(margins, first, second, one))
+      == (old strongest).total() + trios_along(margins, first, second)
+
+    if third < first { continue }
+    closing = margins[third].get(first) else continue
+    strongest.offer(Trio { first, second, third, strength: min(opening, min(middle, closing)) })
+  }
 }
 
 // Returns the shortest circle through the earliest version that's in any.
@@ -115,6 +310,10 @@ fn beaten_by(version: Version, versions: [Version], blocs: [Bloc]) -> List<Int> 
     if beats(blocs, version, rival) { result.has(at) }
   }
 
+  claim every at in result {
+    0 <= at < versions.size and beats(blocs, version, versions[at])
+  }
+
   var beaten = List<Int>()
   for at, rival in versions {
     if count_votes(blocs, version, rival).is_carried() { beaten.push(at) }
@@ -126,6 +325,7 @@ fn beaten_by(version: Version, versions: [Version], blocs: [Bloc]) -> List<Int> 
 // Counts each step again, for the report to print.
 fn circle_along(path: [Int], versions: [Version], blocs: [Bloc]) -> Circle {
   claim path.is_empty() or is_real(blocs, versions, result)
+  claim result.size == path.size and every at, step in result { step.winner == versions[path[at]] }
 
   circle = List.filled_by(path.size, at => {
     (winner, loser) = (versions[path[at]], versions[path[(at + 1) % path.size]])

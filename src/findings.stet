@@ -104,6 +104,9 @@ pub fn examine(outline: Outline, blocs: [Bloc]) -> Findings? {
     }
   }
 
+  // So all that's claimed of that list holds for this outline's versions.
+  claim if result is some(found) { found.circles == find_circles(outline.versions(), blocs) }
+
   meeting = try play(outline, blocs)
   versions = outline.versions()
   against_winner = challenges(versions, meeting.winner, blocs)

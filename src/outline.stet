@@ -1,5 +1,5 @@
 // The motions and their amendments, in the order that the chair lists them.
-import ./version { Version }
+import ./version { Version, is_in_letter_order }
 
 // A motion has depth 0. A deeper line amends the nearest line above it that's shallower.
 pub data Line { version: Version, depth: Size }
@@ -47,6 +47,7 @@ pub fn Outline.row_of(self, version: Version) -> Size? {
 // Returns the versions in the order of their letters.
 pub fn Outline.versions(self) -> List<Version> {
   claim every version: Version { result.count_of(version) == times_listed(@lines, version) }
+  claim is_in_letter_order(result)
 
   @lines.map(line => line.version).sorted_by(version => version.number)
 }

@@ -189,6 +189,9 @@ fn challenge(plan: Plan, vote: Vote) -> Paragraph {
 }
 
 fn circle_paragraphs(circles: Circles) -> List<Paragraph> {
+  claim every circle in circles.listed { says(result, describe_circle(circle).text) }
+  claim circles.left_out <= 0 or says(result, left_out_sentence(circles.left_out))
+
   var paragraphs = circles.listed.map(describe_circle)
   if circles.left_out > 0 {
     paragraphs.push(Paragraph { text: left_out_sentence(circles.left_out) })

@@ -1,23 +1,47 @@
 // Keeps the strongest few of the circles of three, which can be too many to hold at once.
 
-pub const max_listed = 5
+const max_listed = 5
 
 // A circle of three, as positions in a list of versions that's in the order of their letters. It's
 // as strong as the smallest of its margins.
 pub data Trio { first: Int, second: Int, third: Int, strength: i128 }
 
-fn Trio.goes_before(self, other: Trio) -> Bool {
+pub fn Trio.goes_before(self, other: Trio) -> Bool {
   if @strength != other.strength { return @strength > other.strength }
   (@first, @second, @third) < (other.first, other.second, other.third)
 }
 
 pub type Shortlist { pub readonly kept: List<Trio> = [], pub readonly left_out: Int = 0 }
+  claim @kept.size <= max_listed and @left_out >= 0
+  claim @left_out == 0 or @kept.size == max_listed
+  claim every at, trio in @kept {
+    every earlier in 0..at { @kept[earlier].goes_before(trio) }
+  }
+
+pub spec fn Shortlist.total(self) -> Int { @kept.size + @left_out }
+
+// It's kept, or else the list is full of circles that go before it.
+pub spec fn Shortlist.accounts_for(self, trio: Trio) -> Bool {
+  @kept.has(trio) or @kept.size == max_listed and @kept[max_listed - 1].goes_before(trio)
+}
 
 pub fn Shortlist.new() -> Shortlist { Shortlist {} }
 
 pub fn Shortlist.offer(edit self, trio: Trio) {
+  proved require not @kept.has(trio)
+
+  claim @total() == (old self).total() + 1
+  claim every one in @kept { one == trio or (old @kept).has(one) }
+  claim every one: Trio {
+    if one == trio or (old self).accounts_for(one) { @accounts_for(one) }
+  }
+
   var at = @kept.size
-  while at > 0 and trio.goes_before(@kept[at - 1]) { at -= 1 }
+  while at > 0 and trio.goes_before(@kept[at - 1]) {
+    invariant every later in at..@kept.size { trio.goes_before(@kept[later]) }
+
+    at -= 1
+  }
 
   @kept.insert(at, trio)
   if @kept.size > max_listed {

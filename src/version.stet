@@ -14,6 +14,12 @@ pub Version is Shown {
   }
 }
 
+pub spec fn is_in_letter_order(versions: [Version]) -> Bool {
+  every at, version in versions {
+    every earlier in 0..at { versions[earlier].number < version.number }
+  }
+}
+
 const max_capitals = 3
 
 pub fn Version.fits_in_file(self) -> Bool { "{self}".size <= max_capitals }
