@@ -214,6 +214,7 @@ fn circles_of_three(margins: Margins) -> Shortlist {
 
   var strongest = Shortlist.new()
   for first in 0..margins.size {
+    // The circles that start from an earlier letter have all been offered, once each.
     invariant every trio in strongest.kept { is_trio(margins, trio) and trio.first < first }
     invariant every trio: Trio {
       if is_trio(margins, trio) and trio.first < first { strongest.accounts_for(trio) }

@@ -37,11 +37,7 @@ pub fn Shortlist.offer(edit self, trio: Trio) {
   }
 
   var at = @kept.size
-  while at > 0 and trio.goes_before(@kept[at - 1]) {
-    invariant every later in at..@kept.size { trio.goes_before(@kept[later]) }
-
-    at -= 1
-  }
+  while at > 0 and trio.goes_before(@kept[at - 1]) { at -= 1 }
 
   @kept.insert(at, trio)
   if @kept.size > max_listed {

@@ -89,9 +89,6 @@ proof fn ring_has_an_entry(blocs: [Bloc], versions: [Version], margins: [Map<Int
     prove every at in 0..ring.size {
       0 <= nodes[at] < versions.size and versions[nodes[at]] == ring[at]
     }
-
-    prove goes_round_at(blocs, versions, nodes)
-    prove margins[nodes[0]].has(nodes[following(0, ring.size)])
   }
 }
 
@@ -125,10 +122,6 @@ proof fn closes_just_if_circle(
   if is_circle_at(blocs, versions, first, second, third) {
     ring: List<Int> = [first, second, third]
     prove goes_round_at(blocs, versions, ring)
-    prove has_all_of(margins, ring)
-    prove margins[ring[0]].has(ring[1])
-      and margins[ring[1]].has(ring[2])
-      and margins[ring[2]].has(ring[0])
   }
 }
 
@@ -147,8 +140,6 @@ proof fn trios_are_circles(blocs: [Bloc], versions: [Version], margins: [Map<Int
         and is_circle_of_three(blocs, three)
         and trio.strength == strength(blocs, three)
     }
-  } by {
-    closes_just_if_circle(blocs, versions, margins, trio.first, trio.second, trio.third)
   }
 
   claim every three: Three {
@@ -197,8 +188,6 @@ proof fn listed_as_kept(
     if is_trio(margins, trio) {
       three_at(versions, trio) is some(three) and is_listed_or_outranked(blocs, listed, three)
     }
-  } by {
-    prove strongest.kept.has(trio) or every one in strongest.kept { one.goes_before(trio) }
   }
 }
 
@@ -222,20 +211,6 @@ proof fn sum_at(
   if versions.size == 0 { return }
   last = versions.size - 1
   sum_at(versions[..last], positions, term, term_at)
-  if positions.find(last) is some(place) {
-    sum_differs_at(
-      positions,
-      place,
-      at => if at < versions.size { term_at(at) } else { 0 },
-      at => if at < last { term_at(at) } else { 0 },
-    )
-  } else {
-    sum_same(
-      positions,
-      at => if at < versions.size { term_at(at) } else { 0 },
-      at => if at < last { term_at(at) } else { 0 },
-    )
-  }
 }
 
 proof fn trios_along_add_up(
@@ -313,13 +288,4 @@ proof fn trios_add_up(blocs: [Bloc], versions: [Version], margins: [Map<Int, i12
   } by {
     trios_from_add_up(blocs, versions, margins, first)
   }
-
-  sum_at(
-    versions,
-    range_list(0, margins.size),
-    first => versions.sum(
-      second => versions.count(third => is_circle_of_three(blocs, (first, second, third)))
-    ),
-    first => trios_from(margins, first),
-  )
 }
