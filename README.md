@@ -34,6 +34,10 @@ the "could win" list and `w` leave the standing text where it is. A board with n
 any version first, so the report also names those that would need that, as in "If another text were
 standing, B could win too." To try one, move it to the top yourself.
 
+Under "Circular majorities" are the five strongest circles of three versions, strongest first, and then
+how many more there are. A circle is as strong as its smallest margin of votes for over votes against.
+Ties can leave the majorities going round though no three do, and then one longer circle is listed.
+
 On the screen, a line that's more than five deep has its depth as a number, as in `17 └ R`.
 
 A ranking is written as `B > A = C`. Versions that are left out come last together, and a bloc
@@ -84,9 +88,10 @@ fails, the screen says why, and the old file is kept.
 - Adding, moving or deleting a line never loses another version or lists one twice. A deleted version
   leaves every ranking, and the others keep their places there.
 - Each version in the outline has a title, and a ranking names only versions in the outline.
-- The report has a paragraph for each version that would beat the winner, for each circle and, if
-  there's a rival, for the verdict on the order and for any versions that need another standing text.
-  The report that the screen draws from is always the one for the current outline and blocs.
+- The report has a paragraph for each version that would beat the winner, for each listed circle, for
+  the number left out if there are any and, if there's a rival, for the verdict on the order and for
+  any versions that need another standing text. The report that the screen draws from is always the
+  one for the current outline and blocs.
 - All of that holds for a plan that's opened, as for one that's typed.
 - Only a save changes a file, and only the file that it was given. Unless it's told that it may replace
   that file, it writes only where it expects no file, or one that holds just what was last opened
@@ -102,10 +107,17 @@ These proofs are about the results that the program works out. Reading what's ty
 putting the results into words, are only tested. Nor do the proofs rule out a panic or a hang.
 
 ## What's checked on every call
-A library searches for the circles, and the program checks its answers and panics at a wrong one.
-Given those checks, it's proved that each circle closes, that each step is an outright majority with
-the right count, and that every majority that's part of any circle is in one that's listed. That the
-checks never fail is only tested.
+A library says which majorities are circular, and finds any longer circle. The program checks its
+answers and panics at a wrong one. That the checks never fail is only tested. Given them, it's proved
+that:
+- Each listed circle closes, and each step is an outright majority with the right count.
+- If the majorities go round in any circle, at least one is listed. A longer one is listed alone, and
+  only if there's no circle of three.
+- At most five circles are listed. Each circle of three is there at most once and starts from its
+  earliest letter. The strongest comes first, and equally strong ones go by their letters.
+- A circle of three is left out only if five are listed that all come before it in that order, so none
+  that's left out is stronger than one that's listed.
+- The circles of three that are listed and the number left out add up to all that there are.
 
 ## What's only tested
 - Reading a title, a name, a size or a ranking from what's typed or pasted.
@@ -116,10 +128,10 @@ checks never fail is only tested.
 - Which keys save, and when "Replace?" is asked.
 - The report's words, letters and numbers, including which version it names as the winner. For
   generated boards, the "would beat" lines, the verdict on the order and the line about another
-  standing text on the screen, and the counts in the printed circles, are compared with a slow model.
+  standing text on the screen, and the printed list of circles, are compared with a slow model.
 - What `w` says, that it changes nothing when the version can't win, and how deep it nests.
 - That the report shows the agenda and each rival's count against the winner, and says nothing more.
-- That a circle never passes through a version twice.
+- Which longer circle is listed, and that it never passes through a version twice.
 - Where a line goes when it's moved, and that it takes its amendments along.
 - That each line of the outline can be read at 80 columns, however deep it is.
 - The screen, undo, printing and the keys, including that a key acts on the selected line or bloc.
@@ -127,4 +139,4 @@ checks never fail is only tested.
 A script enters 60 versions and 40 blocs into the built program, and works out the counts, the circles
 and the "could win" list again. It also saves that plan and opens it. The only limit is that the
 letters end at ZZZ, which slow/last_letter.py checks, but at 200 versions and 100 blocs each change
-takes a second or two.
+takes about half a second.
