@@ -34,6 +34,21 @@ test "with no circle of three, one longer circle is given, from the earliest let
   expect circles_among(6, taking_turns(["F", "C = E", "B", "D"])) == ["BDFC"]
 }
 
+// Each pair such as "AB" gets two blocs that agree on nothing else, so all other votes are ties.
+fn with_only_majorities(pairs: [Str]) -> List<Bloc> {
+  pairs.flat_map(pair => {
+    majority = "{pair[..1]} {pair[1..]}"
+    others = first_versions(6).map(one => "{one}").filter(letter => not pair.contains(letter))
+    [bloc(1, "{majority} {others.join(" ")}"), bloc(1, "{others.reversed().join(" ")} {majority}")]
+  })
+}
+
+test "the longer circle is the shortest through its first letter" {
+  expect circles_among(6, with_only_majorities(["AB", "BC", "CD", "DE", "EA"])) == ["ABCDE"]
+  expect circles_among(6, with_only_majorities(["AB", "BC", "CD", "DE", "EA", "AF", "FD"]))
+    == ["AFDE"]
+}
+
 test "a longer circle isn't given beside a circle of three" {
   // A to D go round in four, and E to G in three.
   blocs = ["A B C D", "B C D A", "C D A B", "D A B C"].flat_map(
