@@ -67,6 +67,10 @@ asks before it replaces a file, unless that's the plan's own and nobody else has
 fails, the screen says why, and the old file is kept.
 
 ## What's proved
+The proofs here and in the next section are about the results that the program works out. Reading
+what's typed or opened, acting on a key, and putting the results into words are only tested. Nor do the
+proofs rule out a panic or a hang.
+
 - In every vote, each bloc that's present votes as its ranking says, and for, against and abstaining
   add up to the members taking part.
 - Lines are put from the top down, each after its own amendments are settled, and each against the
@@ -77,10 +81,10 @@ fails, the screen says why, and the old file is kept.
 - The winner is compared with every rival. Each that would beat it head to head is found, with the
   right count, and each that's found does beat it.
 - A version is on the "could win" list if some outline of the same versions, with the same first
-  motion, elects it, and only then. Those outlines may have any depth. The report says that the order
-  decides just when a version besides the winner is on the list. Otherwise no rival beats the winner,
-  and one ties with it only if the winner is the standing text. A version that beats every other wins
-  under any outline.
+  motion, elects it, and only then. Those outlines may have any depth.
+- The report says that the order decides just when a version besides the winner is on that list.
+  Otherwise no rival beats the winner, and one ties with it only if the winner is the first motion.
+- A version that beats every other wins under any outline.
 - A version is said to need another standing text if some outline elects it but none with this first
   motion does, and only then.
 - After `w`, the outline has the same versions and the same first motion, and the blocs are as they
@@ -88,28 +92,32 @@ fails, the screen says why, and the old file is kept.
 - Adding, moving or deleting a line never loses another version or lists one twice. A deleted version
   leaves every ranking, and the others keep their places there.
 - Each version in the outline has a title, and a ranking names only versions in the outline.
-- The report has a paragraph for each version that would beat the winner, for each listed circle, for
-  the number left out if there are any and, if there's a rival, for the verdict on the order and for
-  any versions that need another standing text. The report that the screen draws from is always the
-  one for the current outline and blocs.
+- The report leaves out none of these findings: each version that would beat the winner, whether the
+  order decides between rivals, any versions that need another standing text, each listed circle, and
+  how many more circles of three there are.
+- The report that's kept for the screen is always the one for the current outline and blocs.
 - All of that holds for a plan that's opened, as for one that's typed.
-- Only a save changes a file, and only the file that it was given. Unless it's told that it may replace
-  that file, it writes only where it expects no file, or one that holds just what was last opened
-  or saved, or the very text that it's saving. That the file is then compared and replaced in one
-  piece is only tested.
-- A save counts as done only once the current plan's text has been written, and "save and quit" quits
-  only then. Saving leaves the plan and the undo history alone, and a save that doesn't happen leaves
-  the plan with the file that it had.
-- The plan is marked as unsaved just when its text differs from the text that's remembered as last
-  opened or saved.
 
-These proofs are about the results that the program works out. Reading what's typed or opened, and
-putting the results into words, are only tested. Nor do the proofs rule out a panic or a hang.
+Saving is proved only in part:
+- Only a save changes a file, and it changes just one.
+- Unless a save has permission to replace a file, it writes only where it expects to lose nothing: where
+  there's no file, or the file holds just what was last opened or saved, or the text that's being saved.
+- A save counts as done only once the current plan's text has been written, and "save and quit" quits
+  only then.
+- Saving leaves the plan and the undo history alone. After a save that doesn't happen, the plan keeps
+  the file name that it had.
+- The plan is marked as unsaved just when its text differs from what was last opened or saved.
+
+Those rules rely on four things that are only tested:
+- A save goes to the file that the chair named, and has permission to replace it only if she agreed.
+- The plan's text holds the whole plan.
+- The program rightly remembers what was last opened or saved.
+- The file on disk is compared with what the save expects, and is then replaced in one piece.
 
 ## What's checked on every call
 A library says which majorities are circular, and finds any longer circle. The program checks its
-answers and panics at a wrong one. That the checks never fail is only tested. Given them, it's proved
-that:
+answers, and panics at one that could break a rule below. That the checks never fail is only tested.
+When they pass, it's proved that:
 - Each listed circle closes, and each step is an outright majority with the right count.
 - If the majorities go round in any circle, at least one is listed. A longer one is listed alone, and
   only if there's no circle of three.
@@ -118,6 +126,8 @@ that:
 - A circle of three is left out only if five are listed that all come before it in that order, so none
   that's left out is stronger than one that's listed.
 - The circles of three that are listed and the number left out add up to all that there are.
+
+That the report prints those circles in that order, once each and with no others, is only tested.
 
 ## What's only tested
 - Reading a title, a name, a size or a ranking from what's typed or pasted.
@@ -133,6 +143,7 @@ that:
 - That the report shows the agenda and each rival's count against the winner, and says nothing more.
 - Which longer circle is listed, and that it never passes through a version twice.
 - Where a line goes when it's moved, and that it takes its amendments along.
+- Adding, editing, resizing or deleting a bloc, and marking it absent.
 - That each line of the outline can be read at 80 columns, however deep it is.
 - The screen, undo, printing and the keys, including that a key acts on the selected line or bloc.
 
