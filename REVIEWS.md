@@ -62,3 +62,58 @@ Each of these was seen. They follow the rules as written, or need a plan that no
 - Files that were cut, doubled, in UTF-16 or had odd sizes and rankings, and a report piped back in.
 - `--report` took 0.4 s for 200 versions and 100 blocs, 3.4 s for 1,500 versions and 5 blocs, and 0.2 s
   or less for 2,000 levels of nesting or 20,000 blocs.
+
+## 2027-01-07, a second review, at 90e1df9
+This one looked where the first didn't: at disk faults, two copies at once, the mouse and the screen as
+a terminal draws it. One more bug was found, and it needs a rare disk fault, which was injected. The
+code hasn't changed, so the bug and the six points above are still open.
+
+### Bug: one disk error during a save freezes the program
+**Input.** Start it as below, and press Tab, `+` and `s`. The save's first close of the old file fails
+once with an I/O error, as it might on a network drive. Every other call works.
+
+    strace -o /dev/null -P plan.txt -e inject=close:error=EIO:when=2 tmp/main plan.txt
+
+**The right answer.** Either the save succeeds, or the screen says why it didn't and the program goes
+on, so that the chair can save elsewhere. README.md says "If a save fails, the screen says why". That
+does happen with `when=3`.
+
+**What it did.** The screen froze with no message, Ctrl-C did nothing, and it was still frozen 40 s
+later. SIGTERM from outside ended it. It then printed the report, and "waiting for the lock on
+plan.txt: end the run that has it", though there was no other run. The old file was whole, and a hidden
+file ending in `.saving~` was left beside it.
+
+### For the owner to decide
+Each of these was seen.
+
+7. **A comma in a ranking means "better than", even beside a `>`.** Someone who writes `A > B, C` may
+   mean that B and C are equal. Take the motions A, B and C, and 2 members with that ranking, 3 with
+   `C > B > A` and 2 with `B > C > A`. The report says that B beats every rival, but with `A > B = C`
+   it's C. Neither the form nor README.md mentions commas. Should a mix of `,` and `>` be refused?
+8. **On a terminal that doesn't mark pastes, a second pasted line runs as keys.** Open `plan.txt`, press
+   `m`, and paste the lines "Fund audits" and "Funds are capped". The `u`, `d` and `s` of "Funds" undo
+   the new motion, delete E and save the file without it. A marked paste becomes one title, as it should.
+9. **A save waits for another copy's save to the same file, with no message, and Ctrl-C doesn't end the
+   wait.** That shows only if the other save stalls. Should it give up, and say that the file is busy?
+10. **A save to a new name that fails at its last step leaves the file**, with the whole plan in it,
+    while the screen says that it can't be saved. NOTES.md covers only a file that had old contents.
+11. **A title or a name may be just an invisible character**, such as U+200B or U+2060. It isn't
+    refused as blank, and the printed line looks like `F ()`.
+
+### What was tried
+- An I/O error at each of 111 system calls in and around a save, to the plan's own file and to a new
+  one. Also failing syncs, a full disk, a limit on file size, denied access, and a kill just before the
+  rename. The file always held a whole plan, and the next save after the kill worked. Denied access was
+  injected, since the review ran as root, so real permissions and other users' files are still untried.
+- Two copies saving one file at once, 30 times. One always saved, and the other asked "Replace?". Also a
+  file that another program had locked, and 17 odd names, such as `plan.txt/.` and `no/../plan.txt`.
+  None replaced a file without asking.
+- 12 reports with long, wide and accented titles, scrolled line by line in tmux at four sizes. Each had
+  the same text as the printed one.
+- 800 random clicks, moves, resizes, deletions, `w` and `u` on outlines of 24 versions. At all 200
+  checks, the highlighted line was in view and was the one that `e` opened. Also a click behind a form,
+  a form that's taller than the screen, and edits while the report was scrolled to its end.
+- Ctrl-Z followed by `fg`, `bg`, `kill`, leaving the shell or closing the terminal. The report was
+  printed each time. A piped standard input is refused with exit code 1.
+- 10,000 changes and then 10,000 undos took under 8 s and gave back the plan. Opening, renaming and
+  saving a title of 1 MB took under a second.
