@@ -1,9 +1,7 @@
 # Notes
 
 ## Open questions
-- What should be listed when the majorities go round, but never in three? Ties allow that, as with
-  `A > B > C > D`, `B > C > D > A`, `C > D > A > B` and `D > A > B > C`. A list of just the circles of
-  three would be empty, and rule 6 says that I'm told. So for now one longer circle is listed.
+None.
 
 ## Rules that must always hold
 1. Votes for, votes against and abstentions add up to the members taking part, and everyone votes
