@@ -681,6 +681,53 @@ test "if that save fails or is cancelled it doesn't quit, nor does the next one"
   expect not trial.session.has_quit() and trial.screen.contains("Saved to plan.txt.")
 }
 
+const example_report = report.printed(Plan.example())
+const annotated_report = example_report + "Notes: call the treasurer.\n"
+
+fn with_maintainers(members: Int) -> Text { example_file.replace("5 members", "{members} members") }
+
+fn Trial.warns_of_unread_text(self) -> Bool {
+  @screen.contains(`Everything from "Result" on will be lost`)
+}
+
+test "s asks before it cuts an opened report down to its plan, and then it asks no more" {
+  text = each(annotated_report, example_report, example_report.repeat(2))
+  var trial = opened(text, "")
+  expect not trial.shows_unsaved()
+  trial.press("s")
+  expect trial.screen.contains("Replace plan.txt?") and trial.warns_of_unread_text()
+  trial.press(escape)
+  expect file_text("plan.txt") == text
+  trial.press("sy")
+  expect file_text("plan.txt") == example_file
+  trial.press("\t+s")
+  expect file_text("plan.txt") == with_maintainers(6) and trial.app.dialog is none
+}
+
+test "so do S and a save on the way out, and a new name leaves the report alone" {
+  var trial = opened(annotated_report, "\t+")
+  for keys in ["qs", "Splan.txt\r", "S./plan.txt\r"] {
+    trial.press(keys)
+    expect trial.screen.contains("plan.txt?") and trial.warns_of_unread_text()
+    trial.press(escape)
+    expect not trial.session.has_quit() and trial.shows_unsaved()
+  }
+
+  trial.press("Sdraft.txt\r")
+  expect file_text("draft.txt") == with_maintainers(6) and file_text("plan.txt") == annotated_report
+  expect opened(annotated_report, "\t+qsy").session.has_quit()
+  expect file_text("plan.txt") == with_maintainers(6)
+}
+
+test "a motion or a bloc that's called Result isn't a heading" {
+  var trial = started_with("plan.txt", "mResult\rbResult\r1\ra\rs")
+  for members in 2..=3 {
+    trial.press("+s")
+    expect file_text("plan.txt")
+      == "Outline\n  A (Result)\n\nBlocs\n  Result ({members} members): A\n"
+  }
+}
+
 // Returns the printed report of the plan in a file.
 fn report_of(name: Str) -> Text { report.printed(plan_file.open("./{name}").0) }
 
