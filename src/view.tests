@@ -4,6 +4,7 @@ import ./helpers { SampleBloc, a, b, c, divided_samples, first_versions, model_t
 import ./helpers { example_file, written }
 import ./plan { Plan }
 import ./plan_file { PlanFile }
+import ./plan_text
 import ./version { Version }
 
 const up = "\x1b[A"
@@ -726,6 +727,21 @@ test "a motion or a bloc that's called Result isn't a heading" {
     expect file_text("plan.txt")
       == "Outline\n  A (Result)\n\nBlocs\n  Result ({members} members): A\n"
   }
+}
+
+// This doesn't know where reading stops. The note is unread if the file opens and the plan lacks
+// it.
+test "whatever opening left unread is kept, until she presses y" (choices: [u8; 4]) {
+  note = "Call the treasurer."
+  start = each("", "\u{feff}", "Outline\n  A (Result)\n", example_file, example_report)
+  pieces = ["Result\n", "Result \r\n", "Result\u{3000}\u{c}\n", "\n", "Blocs\n", "# ", example_file]
+  text = start + choices[..each(1..=3)].map(at => pieces[Int(at) % pieces.size]).join("") + note
+  plan = plan_text.parse(text) catch _ { return }
+  expect not report.saved_form(plan).contains(note)
+
+  saves = ["s", "us", "qs", "Splan.txt\r", "S/here/plan.txt\r", "Sa.txt\rSplan.txt\r"]
+  _ = opened(text, "mNew\r" + saves[Int(choices[3]) % saves.size])
+  expect file_text("plan.txt") == text
 }
 
 // Returns the printed report of the plan in a file.
