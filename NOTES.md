@@ -24,6 +24,7 @@ None.
 13. No circle of three that's left out is stronger than one that's listed.
 14. The circles of three that are listed, and the number that I'm told are left out, add up to all the
     circles of three that there are.
+15. Unless I agree to it, a save never erases any text that opening the file left unread.
 
 ## Other rules
 - A version keeps its letter when it moves. A new one gets the first free letter, and every bloc puts
@@ -65,8 +66,11 @@ None.
 - A file is opened whole or refused. Opening can't be undone, and saving leaves the undo history alone.
 - A plan is unsaved just when it would be written differently from the one last opened or saved, or
   from an empty one if there's none. Nothing saves by itself.
-- A save asks before it replaces a file, unless that's the plan's own file, under any of its names, and
-  has the very bytes that were last opened or saved.
+- A save asks before it replaces a file, unless that's the plan's own file, under any of its names, has
+  the very bytes that were last opened or saved, and has no Result heading.
+- If the plan's own file has a Result heading now, the question says that everything from "Result" on
+  will be lost, and also warns if another program has changed the file. For any other file, it says
+  that what the file holds will be lost.
 - A name that's typed for a save is read like a title, and may be any path. `~` isn't expanded, and no
   folder is made. A save to a folder, a pipe or a device fails, and so does one over a file that
   can't be read.

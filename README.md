@@ -57,14 +57,16 @@ or corrected in a text editor:
       Maintainers (1,200 members): B > C > rest
       Users (1 member, absent): no preferences
 
-Everything from a "Result" heading on is ignored, so a printed report opens too. Blank lines, spaces at
-a line's end, Windows line ends and a byte order mark don't matter. A letter is one to three capitals.
+Everything from a "Result" heading on is ignored, so a printed report opens too. If a file has several
+reports, only the first opens. Blank lines, spaces at a line's end, Windows line ends and a byte order
+mark don't matter. A letter is one to three capitals.
 A file with any mistake is refused with exit code 1, and a message that names the first bad line.
 
 Nothing saves by itself. The report's panel has the file's name in its title, with "unsaved" while the
 plan differs from the one last opened or saved. Only then does `q` ask first, and offer to save. A save
-asks before it replaces a file, unless that's the plan's own and nobody else has changed it. If a save
-fails, the screen says why, and the old file is kept.
+asks before it replaces a file, unless that's the plan's own, nobody else has changed it and it has no
+Result heading. A save writes just the plan, so replacing a report loses everything from "Result" on,
+including any notes. If a save fails, the screen says why, and the old file is kept.
 
 ## What's proved
 The proofs here and in the next section are about the results that the program works out. Reading
@@ -101,17 +103,19 @@ proofs rule out a panic or a hang.
 Saving is proved only in part:
 - Only a save changes a file, and it changes just one.
 - Unless a save has permission to replace a file, it writes only where it expects to lose nothing: where
-  there's no file, or the file holds just what was last opened or saved, or the text that's being saved.
+  there's no file, or the file holds the text that's being saved, or it holds just what was last opened
+  or saved and no Result heading was found in that.
 - A save counts as done only once the current plan's text has been written, and "save and quit" quits
   only then.
 - Saving leaves the plan and the undo history alone. After a save that doesn't happen, the plan keeps
   the file name that it had.
 - The plan is marked as unsaved just when its text differs from what was last opened or saved.
 
-Those rules rely on four things that are only tested:
+Those rules rely on five things that are only tested:
 - A save goes to the file that the chair named, and has permission to replace it only if she agreed.
 - The plan's text holds the whole plan.
 - The program rightly remembers what was last opened or saved.
+- A Result heading is found whenever opening the file left some text unread.
 - The file on disk is compared with what the save expects, and is then replaced in one piece.
 
 ## What's checked on every call
@@ -135,7 +139,7 @@ That the report prints those circles in that order, once each and with no others
   and names, and that a bad file is refused at the right line.
 - That a file holds all of the old plan or all of the new one after a power cut at any step of a save,
   and the old one if any one step fails.
-- Which keys save, and when "Replace?" is asked.
+- Which keys save, when "Replace?" is asked, and what it says will be lost.
 - The report's words, letters and numbers, including which version it names as the winner. For
   generated boards, the "would beat" lines, the verdict on the order and the line about another
   standing text on the screen, and the printed list of circles, are compared with a slow model.

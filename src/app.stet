@@ -4,7 +4,7 @@ import ./meeting { play }
 import ./orders { cannot_win, contenders }
 import ./outline { Move, has_same_versions }
 import ./plan { Plan }
-import ./plan_file { PlanFile, shown_name }
+import ./plan_file { Loss, PlanFile, shown_name }
 import ./report { Paragraph, report, saved_form }
 import ./version { Version }
 import ./voting { Bloc, Members }
@@ -28,7 +28,7 @@ pub type Dialog =
   | title(TitleForm)
   | bloc(BlocForm)
   | file_name(NameForm)
-  | replace(SaveRequest)
+  | replace(SaveRequest, Loss)
   | help
   | quit
 

@@ -5,7 +5,7 @@ import printf
 import system
 import unicode
 import ./plan { Plan }
-import ./plan_text
+import ./plan_text { has_result_heading }
 
 pub type PlanFile {
   pub readonly path: Path,
@@ -29,10 +29,14 @@ pub fn save(path: Path, text: Str, own: PlanFile?, may_replace: Bool) -> PlanFil
   claim before Snapshot.replace_if_unchanged(_, target, _) { identical(target, path) }
 
   // Without her consent, nothing is overwritten but what she last opened or saved, or this text.
+  // If what she opened has a Result heading, she hasn't seen the rest.
   claim before Snapshot.replace_if_unchanged(seen, _, _) {
     if seen.bytes is some(lost) and not may_replace {
       lost == text.bytes
-        or (own is some(file) and file.contents is some(known) and lost == known.value)
+        or (own is some(file)
+          and file.contents is some(known)
+          and lost == known.value
+          and not has_result_heading(known.value))
     }
   }
 
@@ -76,13 +80,30 @@ fn put_back(path: Path, earlier: Snapshot, text: Str) {
   Snapshot { bytes: copy text.bytes }.replace_if_unchanged(path, contents) catch _ {}
 }
 
-// Returns what was last opened or saved, if `path` is a name for the plan's own file.
+// Returns what was last opened or saved, if `path` is the plan's own file and all of it was read.
 fn last_seen(path: Path, own: PlanFile?) -> Snapshot? {
   file = try own
+  known = try file.contents
+  if not file.is_at(path) or has_result_heading(known.value) { return none }
+  Snapshot { bytes: known.value }
+}
 
-  // If her own file is out of reach, she can still be asked about another.
-  is_own = io.is_same_file(file.path, path) catch _ { false }
-  if is_own { Snapshot { bytes: (try file.contents).value } } else { none }
+// If her own file is out of reach, she can still be asked about another.
+fn PlanFile.is_at(self, path: Path) -> Bool {
+  io.is_same_file(@path, path) catch _ { false }
+}
+
+// What the chair is warned of before she agrees to replace a file. The unread text is that of the
+// plan's own file, from its Result heading on.
+pub type Loss = whole_file | unread_text | unread_text_and_changes
+
+pub fn loss_at(path: Path, own: PlanFile?) -> Loss {
+  if own is not some(file) or not file.is_at(path) { return :whole_file }
+
+  // If it can't be read, she's warned of the worst.
+  contents = io.read(path) catch _ { return :whole_file }
+  if not has_result_heading(contents) { return :whole_file }
+  if file.contents?.value == contents { :unread_text } else { :unread_text_and_changes }
 }
 
 // The chair types the name herself, so it may be any path, as it may on the command line.

@@ -12,20 +12,33 @@ type Part = start | outline | blocs
 // The report indents a motion or a bloc by this much, and each level of amendment by as much again.
 const indent_step = 2
 
+const result_heading = "Result"
+
 // Fails with the first line that's wrong. Nothing is read from the Result heading on.
 pub fn parse(contents: [u8]) -> Plan {
   var plan = Plan.new(), part = Part.start, number = 0
-  for bytes in (contents.strip_prefix("\u{feff}") else contents).split('\n') {
+  for bytes in without_mark(contents).split('\n') {
     number += 1
-    text = bytes.utf8() else fail BadLine { number, problem: "This isn't UTF-8 text." }
-    (line, _) = unicode.split_suffix_where(text, char => char.is_space())
-    if line == "Result" { break }
+    line = line_text(bytes) else fail BadLine { number, problem: "This isn't UTF-8 text." }
+    if line == result_heading { break }
     part = read_line(edit plan, part, line) catch mistake {
       fail BadLine { number, problem: mistake.problem }
     }
   }
 
   plan
+}
+
+// Returns whether opening this file would leave some of it unread. It needn't hold a plan.
+pub fn has_result_heading(contents: [u8]) -> Bool {
+  without_mark(contents).split('\n').any(bytes => line_text(bytes) == result_heading)
+}
+
+fn without_mark(contents: [u8]) -> [u8] { contents.strip_prefix("\u{feff}") else contents }
+
+// Drops the spaces at the line's end. Returns none if it isn't UTF-8.
+fn line_text(bytes: [u8]) -> Str? {
+  unicode.split_suffix_where(try bytes.utf8(), char => char.is_space()).0
 }
 
 data Mistake { problem: Text }

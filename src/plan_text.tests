@@ -35,6 +35,12 @@ test "what follows the Result heading needn't even be text" {
   expect parse(concat([example_file, "Result \r\nOutline\n", [0xff]])) == Plan.example()
 }
 
+test "a Result heading is found as opening finds it, even after a line that's wrong" {
+  start: List<u8> = each(concat([""]), concat(["\u{feff}"]), concat([[0xff], "\n"]))
+  expect has_result_heading(concat([start, each("Result", "Result\u{a0}\r\nNotes")]))
+  expect not has_result_heading(concat([start, each("", "  Result\n", "Results\n", "result\n")]))
+}
+
 // Returns the example's file with one line replaced.
 fn edited(number: Int, line: Str) -> Text {
   var lines = example_file.lines()
@@ -194,6 +200,7 @@ test "a plan opens as it was saved or printed, whatever was typed in it" (
 
   expect_same(parse(saved_form(plan)), plan)
   expect_same(parse(printed(plan)), plan)
+  expect not has_result_heading(saved_form(plan))
 }
 
 test "any two awkward pieces can be a title and a name" {

@@ -3,7 +3,7 @@ import extra/term_ui as ui
 import ./app { AfterSave, App, NameForm, SaveRequest }
 import ./fields { read_name }
 import ./forms
-import ./plan_file { shown_name, typed_path }
+import ./plan_file { Loss, loss_at, shown_name, typed_path }
 
 // Saves to the plan's own file, or asks for a name if it has none.
 pub fn save(edit app: App, then: AfterSave) {
@@ -21,7 +21,7 @@ fn attempt(edit app: App, request: SaveRequest, may_replace: Bool = false) {
   match app.save(request.path, may_replace) {
     :saved => if request.then is :quit { ui.quit() }
     :failed => {}
-    :needs_consent => app.dialog = :replace(request)
+    :needs_consent => app.dialog = :replace(request, loss_at(request.path, app.file))
   }
 }
 
@@ -41,9 +41,15 @@ fn submit_name(edit app: App) {
   attempt(edit app, SaveRequest { path: typed_path(name), then: form.then })
 }
 
-pub fn replace_dialog(edit app: App, request: SaveRequest) {
+table warning(loss: Loss) -> Str {
+  :whole_file              => "What that file holds now will be lost."
+  :unread_text             => `Everything from "Result" on will be lost.`
+  :unread_text_and_changes => `Everything from "Result" on will be lost, and so will what another program has put in that file.`
+}
+
+pub fn replace_dialog(edit app: App, request: SaveRequest, loss: Loss) {
   ui.dialog("replace", "Replace {shown_name(request.path)}?", width: :fixed(68), () => {
-    ui.text("What that file holds now will be lost. Press y to replace it, or Esc to keep it.")
+    ui.text("{warning(loss)} Press y to replace it, or Esc to keep it.")
     if ui.is_pressed(:char('y')) { attempt(edit app, request, may_replace: true) }
     if ui.is_pressed(:char('n')) or ui.is_pressed(:escape) { app.dialog = none }
   })

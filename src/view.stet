@@ -61,7 +61,7 @@ pub fn show(edit app: App) {
     some(:title(_)) => forms.title_dialog(edit app)
     some(:bloc(_)) => forms.bloc_dialog(edit app)
     some(:file_name(_)) => saving.name_dialog(edit app)
-    some(:replace(request)) => saving.replace_dialog(edit app, request)
+    some(:replace(request, loss)) => saving.replace_dialog(edit app, request, loss)
     some(:help) => help.dialog(edit app)
     some(:quit) => quit_dialog(edit app)
   }

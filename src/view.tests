@@ -720,6 +720,22 @@ test "so do S and a save on the way out, and a new name leaves the report alone"
   expect file_text("plan.txt") == with_maintainers(6)
 }
 
+test "the question speaks of Result just when it's in her own file, and of any change there" {
+  theirs = annotated_report.replace("Users", "Donors")
+  (first, then, keys, warning) = each(
+    (annotated_report, annotated_report, "s", "on will be lost. Press y"),
+    (annotated_report, theirs, "s", "on will be lost, and so will what"),
+    (example_file, theirs, "s", "on will be lost, and so will what"),
+    (annotated_report, example_file, "s", "What that file holds now will be lost."),
+    (annotated_report, annotated_report, "Sa.txt\rSplan.txt\r", "What that file holds now"),
+  )
+  var trial = opened(first, "")
+  Fs.write_file("plan.txt", then)
+  trial.press(keys)
+  expect trial.screen.contains("Replace plan.txt?") and trial.screen.contains(warning)
+  expect file_text("plan.txt") == then
+}
+
 test "a motion or a bloc that's called Result isn't a heading" {
   var trial = started_with("plan.txt", "mResult\rbResult\r1\ra\rs")
   for members in 2..=3 {
