@@ -94,6 +94,9 @@ pub fn outline_after(moves: [(u8, Move)]) -> Outline {
   result
 }
 
+// An editor may start a new line at any of these.
+pub const unusual_breaks: List<Text> = ["\r", "\u{b}", "\u{c}", "\u{85}", "\u{2028}", "\u{2029}"]
+
 pub const example_file = """
   Outline
     A (Current policy)

@@ -2,7 +2,7 @@
 import sockets { FakeSignals }
 import system { FakeDisk, FakeEnv, FakeLog, FakeStdin, FakeStdout }
 import unix { FakeTerminal }
-import ./helpers { bloc, example_file }
+import ./helpers { bloc, example_file, unusual_breaks }
 import ./voting { Bloc }
 
 with Env = FakeEnv.new(),
@@ -136,6 +136,17 @@ test "a file with a bad line is refused before any screen opens" {
   Env.arguments = if each(true, false) { ["plan.txt"] } else { ["--report", "plan.txt"] }
   expect main() == 1 and Stdout.out == "" and holds("plan.txt", text)
   expect Log.lines is [only] and only.starts_with("amendments: plan.txt: line {number}: ")
+}
+
+test "so is a file with an unusual line break within a line" {
+  run_as_written()
+  (before, replaced, number) = each(("= E > A", "\n", 9), ("policy)", "\n", 2), ("Pay", " ", 3))
+  Fs.write_file("plan.txt", example_file.replace(before + replaced, before + each(unusual_breaks)))
+  Env.arguments = if each(true, false) { ["--report", "plan.txt"] } else { ["plan.txt"] }
+  expect main() == 1 and Stdout.out == ""
+  expect Log.lines is [only]
+    and only.starts_with("amendments: plan.txt: line {number}: ")
+    and only.contains("line break")
 }
 
 test "a file that can't be read is refused, and isn't taken for a missing one" {

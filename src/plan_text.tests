@@ -1,4 +1,4 @@
-import ./helpers { Places, b, d, example_file, ranking_of, written }
+import ./helpers { Places, b, d, example_file, ranking_of, unusual_breaks, written }
 import ./outline { Move }
 import ./report { printed, saved_form }
 import ./voting { Bloc, Members }
@@ -33,6 +33,17 @@ test "letters and nesting are kept, and a new version gets the first free letter
 
 test "what follows the Result heading needn't even be text" {
   expect parse(concat([example_file, "Result \r\nOutline\n", [0xff]])) == Plan.example()
+}
+
+test "an unusual line break doesn't matter at a line's end, or after the Result heading" {
+  odd = each(unusual_breaks)
+  report_text = printed(Plan.example())
+  text = each(
+    example_file.replace("\n", "{odd}\n"),
+    report_text.replace("\n", " {odd} \n"),
+    report_text.replace("Replace B", "Replace{odd}B"),
+  )
+  expect text.contains(odd) and parse(text) == Plan.example()
 }
 
 test "a Result heading is found as opening finds it, even after a line that's wrong" {

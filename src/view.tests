@@ -1,7 +1,7 @@
 // A Session runs the view with no terminal.
 import system { FakeDisk }
 import ./helpers { SampleBloc, a, b, c, divided_samples, first_versions, model_tally, ranking_of }
-import ./helpers { example_file, written }
+import ./helpers { example_file, unusual_breaks, written }
 import ./plan { Plan }
 import ./plan_file { PlanFile }
 import ./plan_text
@@ -599,6 +599,13 @@ test "a plan with no file asks for a name, and odd titles and names open as they
   expect again.screen.contains("C (資金) wins.")
   expect again.screen.contains("1200 for, 0 against, 0 abstaining")
   expect opened(text, "mNew\r").outline() == "A C B"
+}
+
+test "an unusual line break that's pasted becomes a space, so the plan saves and opens" {
+  text = pasted("Fund{each(unusual_breaks)}audits")
+  _ = started_with("plan.txt", "m{text}\rb{text}\r2\ra\rs")
+  saved = "Outline\n  A (Fund audits)\n\nBlocs\n  Fund audits (2 members): A\n"
+  expect file_text("plan.txt") == saved and opened(saved, "").screen.contains("A Fund audits")
 }
 
 test "a file that was edited by hand is saved in the printed form, without asking" {
