@@ -226,6 +226,29 @@ test "any two awkward pieces can be a title and a name" {
   }
 }
 
+test "wherever an editor shows a line break, the file opens as it looks or that line is refused" {
+  for odd in unusual_breaks {
+    for at in 0..example_file.size {
+      // The break is added before a character, or takes its place.
+      for end in [at, at + 1] {
+        (before, rest) = (example_file[..at], example_file[end..])
+        plan = parse(before + odd + rest) catch bad {
+          is_within_line = not rest.cut('\n').0.is_blank()
+          if is_within_line {
+            expect bad.number == before.count("\n") + 1 and bad.problem.contains("line break")
+          } else {
+            expect bad.problem == refusal(before + "\n" + rest).problem
+          }
+
+          continue
+        }
+
+        expect plan == parse(before + "\n" + rest)
+      }
+    }
+  }
+}
+
 test "a damaged file is refused, or opens as a plan that can be saved" (
   at: u16,
   cut: u8,
