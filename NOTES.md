@@ -25,6 +25,7 @@ None.
 14. The circles of three that are listed, and the number that I'm told are left out, add up to all the
     circles of three that there are.
 15. Unless I agree to it, a save never erases any text that opening the file left unread.
+16. An unusual line break never changes the votes without my being told.
 
 ## Other rules
 - A version keeps its letter when it moves. A new one gets the first free letter, and every bloc puts

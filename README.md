@@ -62,6 +62,10 @@ reports, only the first opens. Blank lines, spaces at a line's end, Windows line
 mark don't matter. A letter is one to three capitals.
 A file with any mistake is refused with exit code 1, and a message that names the first bad line.
 
+Lines end at line feeds, and are counted by them. A carriage return, a vertical tab, a form feed,
+U+0085, U+2028 or U+2029 within a line is a mistake, since an editor may show it as a line break. They
+don't matter among the spaces at a line's end, or after the Result heading.
+
 Nothing saves by itself. The report's panel has the file's name in its title, with "unsaved" while the
 plan differs from the one last opened or saved. Only then does `q` ask first, and offer to save. A save
 asks before it replaces a file, unless that's the plan's own, nobody else has changed it and it has no
@@ -136,7 +140,8 @@ That the report prints those circles in that order, once each and with no others
 ## What's only tested
 - Reading a title, a name, a size or a ranking from what's typed or pasted.
 - That a saved plan or a printed report opens as the same plan, for generated plans with awkward titles
-  and names, and that a bad file is refused at the right line.
+  and names, and that a bad file is refused at the right line. Each unusual line break is tried at every
+  place in the example's file.
 - That a file holds all of the old plan or all of the new one after a power cut at any step of a save,
   and the old one if any one step fails.
 - Which keys save, when "Replace?" is asked, and what it says will be lost.

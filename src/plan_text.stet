@@ -45,6 +45,13 @@ data Mistake { problem: Text }
 
 // Returns the part that the next line is in.
 fn read_line(edit plan: Plan, part: Part, line: Str) -> Part {
+  // An editor may show two lines here, and the first could pass for part of a name or a title.
+  if line.chars.any(is_unusual_break) {
+    fail Mistake {
+      problem: "This has an unusual line break. Delete it, or start a new line there.",
+    }
+  }
+
   if line.is_empty() { return part }
   if line == "Outline" and part is :start { return :outline }
   if line == "Blocs" and part is not :blocs { return :blocs }
@@ -57,6 +64,10 @@ fn read_line(edit plan: Plan, part: Part, line: Str) -> Part {
   }
 
   part
+}
+
+fn is_unusual_break(char: Char) -> Bool {
+  char is '\r' | '\u{b}' | '\u{c}' | '\u{85}' | '\u{2028}' | '\u{2029}'
 }
 
 // A title may have brackets of its own, so it runs from the first to the last.
