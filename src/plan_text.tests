@@ -99,6 +99,17 @@ test "a bad line is refused, with its number and what's wrong" {
   expect bad.number == number and bad.problem.contains(problem)
 }
 
+test "a ranking can't mix a comma with >, though the rest of its line may have both" {
+  ranking = each("D, E > A", "D, E > rest", "D > E,")
+  expect refusal(edited(10, "  Sponsors (4 members): {ranking}")) == BadLine {
+    number: 10,
+    problem: "Don't mix commas with >. Write > for better than, and = for equals.",
+  }
+
+  bloc = parse(edited(10, "  Sponsors, large > small (1,200 members, absent): D > E")).blocs[1]
+  expect bloc.name == "Sponsors, large > small" and "{bloc.ranking}" == "D > E"
+}
+
 test "a ranking can't name a version whose line was removed" {
   bad = refusal(example_file.replace("    E (Security work only)\n", ""))
   expect bad.number == 8 and bad.problem.starts_with("There's no version E.")

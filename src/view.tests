@@ -385,6 +385,27 @@ const only_b_beats_a = board(3, [(3, "B > A > C"), (3, "C > B > A")])
 const c_ties_with_a = board(3, [(3, "C > B > A"), (2, "A > C > B"), (1, "B > A > C")])
 const both_beat_a = board(3, [(3, "B > C > A"), (3, "C > B > A")])
 
+test "a ranking that mixes a comma with > stays in the form until she says which she means" {
+  var trial = after(board(3, [(3, "C > B > A"), (2, "B > C > A")]) + "bBloc\r2\rA > B, C\r")
+  expect trial.screen.contains("Don't mix commas with >. Write > for better than, and = for")
+  expect trial.screen.contains("A > B, C") and trial.session.focused_name() == "Ranking"
+  expect trial.app.plan.blocs.size == 2
+
+  (typed, ranking, winner) = each(
+    ("A > B = C", "A > B = C", "C"),
+    ("A, B = C", "A > B = C", "C"),
+    ("A, B, C", "A > B > C", "B"),
+    ("A > B C", "A > B > C", "B"),
+  )
+  trial.press("{clear_field}{typed}\r")
+  expect "{trial.app.plan.blocs[2].ranking}" == ranking
+  words = trial.report_words()
+  expect words.contains("{winner} (x) wins.") and words.contains("{winner} beats every rival.")
+  if winner == "C" {
+    expect report.printed(trial.app.plan).contains("2 for, 3 against, 2 abstaining")
+  }
+}
+
 // Returns whether the result is just these lines, both on the screen and in print.
 fn Trial.has_result(self, lines: [Str]) -> Bool {
   @report_words().starts_with("Result {lines.join(" ")} Agenda")
