@@ -61,6 +61,31 @@ test "a ranking that's written out reads back with the same preferences" (places
   }
 }
 
+// Returns the ranking that's meant by someone who puts these between A, B, C, D and E.
+fn meant(separators: [Text], is_comma_a_tie: Bool) -> Ranking {
+  var places: Places = [none; 5], place = 0
+  for at, separator in separators {
+    places[at] = place
+    if not (separator == "=" or (separator == "," and is_comma_a_tie)) { place += 1 }
+  }
+
+  var ranking = ranking_of(places)
+  ranking.places[e] = place
+  ranking
+}
+
+test "a ranking is read just when it can have only one meaning, and then as it's meant" {
+  separators = List.filled_by(4, _ => each<Text>(">", "=", ",", " "))
+  gap = each("", " ")
+  var text = "A"
+  for at, letter in ["B", "C", "D", "E"] { text.add("{gap}{separators[at]}{gap}{letter}") }
+
+  // A plain list is best first. But someone who writes > may use commas for equals, or may not.
+  readings = [false, separators.has(">")].map(is_tie => "{meant(separators, is_tie)}")
+  read = "{parsed(text)}" catch _ { "refused" }
+  expect read == if readings[0] == readings[1] { readings[0][..] } else { "refused" }
+}
+
 test "any text is either read or refused" (text: Text) {
   _ = parsed(text) catch _ { return }
 }
