@@ -25,7 +25,7 @@ None.
 14. The circles of three that are listed, and the number that I'm told are left out, add up to all the
     circles of three that there are.
 15. Unless I agree to it, a save never erases any text that opening the file left unread.
-16. An unusual line break never changes the votes without my being told.
+16. An unusual line break, or a comma mixed with `>`, never changes the votes without my being told.
 
 ## Other rules
 - A version keeps its letter when it moves. A new one gets the first free letter, and every bloc puts
@@ -41,8 +41,10 @@ None.
   can't be blank, but two may be the same.
 - A tab or a line break that's pasted into a form becomes a space. Other control characters and
   direction marks are dropped.
-- In a ranking, case doesn't matter, and any kind of space or a comma can stand for `>`. An empty
-  ranking abstains on every vote, and so does `no preferences`. A closing `> rest` changes nothing.
+- In a ranking, case doesn't matter, and any kind of space can stand for `>`. An empty ranking abstains
+  on every vote, and so does `no preferences`. A closing `> rest` changes nothing.
+- A ranking with both a comma and a `>` is refused for that, whatever else is wrong with it. So is one
+  whose only `>` is in `> rest`, or whose comma is at an end.
 - A size may have commas, but only where the report would print them, so `1,20` is refused.
 - "Another order" is any outline of the same versions, of any depth, that has the same first motion.
   Nesting has no limit.

@@ -44,6 +44,10 @@ A ranking is written as `B > A = C`. Versions that are left out come last togeth
 abstains between equals. The forms also take what the report prints: `B > rest`, `no preferences`
 and a size such as `1,200`.
 
+A comma or a space between two letters means "better than", so `A, B, C`, `A B C` and `A > B C` are all
+`A > B > C`. Only `=` makes equals. A ranking with both a comma and a `>`, such as `A > B, C`, is refused
+in a form or a file, since it could mean either.
+
 ## Saving and opening
 A plan's file is the Outline and Blocs parts of its report, in UTF-8, so it can be sent to a colleague
 or corrected in a text editor:

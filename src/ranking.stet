@@ -48,7 +48,7 @@ pub Ranking is Shown {
   }
 }
 
-pub type RankingError = unknown(Text) | repeated(Version) | stray_sign
+pub type RankingError = unknown(Text) | repeated(Version) | stray_sign | mixed_commas
 
 pub RankingError is Shown {
   fn text(self) -> Text {
@@ -56,14 +56,18 @@ pub RankingError is Shown {
       :unknown(word) => "There's no version {word}. Write letters, best first, as in B > A = C."
       :repeated(version) => "{version} is ranked twice."
       :stray_sign => "Each > or = needs a letter on both sides."
+      :mixed_commas => "Don't mix commas with >. Write > for better than, and = for equals."
     }
   }
 }
 
-// Reads letters in either case, best first. A space or a comma can stand for >. It also takes the
-// report's "no preferences" and closing "> rest".
+// Reads letters in either case, best first. A space can stand for >, and so can a comma if there's
+// no >. It also takes the report's "no preferences" and closing "> rest".
 pub fn Ranking.parse(text: Str, versions: [Version]) -> Ranking {
   claim if succeeds { is_among(result, versions) }
+
+  // In "A > B, C", nobody can tell whether B is better than C or equal to it.
+  if text.has(',') and text.has('>') { fail RankingError.mixed_commas }
 
   by_letter = Map.of(versions, version => ("{version}", version))
   spaced = text.upper_ascii().replace(",", " ").replace(">", " > ").replace("=", " = ")
