@@ -8,16 +8,22 @@ import termios
 import threading
 
 
-def run(keys, path, *arguments):
-    """Returns the exit code, and all that the terminal was sent."""
+def start(path, *arguments, wrapper=()):
+    """Returns the process and its keyboard. Its report goes to `path`."""
     keyboard, terminal = pty.openpty()
     fcntl.ioctl(terminal, termios.TIOCSWINSZ, struct.pack("4H", 24, 80, 0, 0))
     with open(path, "w") as output:
         program = subprocess.Popen(
-            [os.environ["PROGRAM"], *arguments], stdin=terminal, stdout=output, stderr=terminal,
+            [*wrapper, os.environ["PROGRAM"], *arguments],
+            stdin=terminal, stdout=output, stderr=terminal,
             start_new_session=True, preexec_fn=lambda: fcntl.ioctl(0, termios.TIOCSCTTY, 0))
     os.close(terminal)
+    return program, keyboard
 
+
+def run(keys, path, *arguments):
+    """Returns the exit code, and all that the terminal was sent."""
+    program, keyboard = start(path, *arguments)
     screen = b""
     while b"Outline" not in screen:
         screen += os.read(keyboard, 4096)
