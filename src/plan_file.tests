@@ -1,6 +1,7 @@
 import file_details
 import sim
 import system { FakeDisk }
+import tasks
 import ./helpers { example_file }
 
 with Fs, Disk, FileInfo, FileControl = FakeDisk.new()
@@ -71,6 +72,86 @@ test "whichever step of a save fails, the old file is as it was" {
   is_saved = (save("plan.txt", revised, file, each(true, false)) is not none) catch _ { false }
   expect holds("plan.txt", if is_saved { revised } else { example_file })
   if step == 9 { expect is_saved }  // So no step was left out.
+}
+
+type Outcome = saved | asked | failed(system.FsError)
+
+// Expects the save to end within five seconds. The limit here only stops one that never would.
+fn prompt_save(path: Path, text: Str, own: PlanFile?, may_replace: Bool) -> Outcome {
+  start = Clock.monotonic()
+  outcome: Outcome = tasks.limit_waits(1m, () => {
+    written = save(path, text, own, may_replace) catch error { return Outcome.failed(error.reason) }
+    if written is none { :asked } else { :saved }
+  })
+
+  expect Clock.monotonic() - start < 5s
+  outcome
+}
+
+test "whichever call fails, a save ends promptly, and she can save elsewhere" {
+  file = opened_example()
+  call = each(0..80)
+  Fs.failing_calls = [call]
+  outcome = prompt_save("plan.txt", revised, file, each(true, false))
+  expect holds("plan.txt", if outcome is :saved { revised } else { example_file })
+  if call == 79 { expect Fs.failing_calls.size == 1 }  // So no call was left out.
+
+  Fs.failing_calls = []
+  expect prompt_save("other.txt", revised, file, false) is :saved
+}
+
+// Does what another copy's save does if it stalls for a while, and then gives up.
+fn hold_turn(name: Str, stall: Duration) {
+  folder = io.Folder.open_to_edit(".")
+  :ok(draft) = Disk.draft_in_turn(folder.handle, name, :writable, none) else panic("it's taken")
+  _ = tasks.sleep(stall)
+  _ = Disk.unlink(draft)
+  _ = Disk.close(draft)
+}
+
+test "however long another copy has the file, a save ends promptly, and says so if it's busy" {
+  run_as_written()
+  file = opened_example()
+  name = each("plan.txt", "new.txt")
+  before = Fs.files.get(name)
+  stall = each(1s, 6s, 1h)
+  text = each(revised, example_file)
+  may_replace = each(true, false)
+  (outcome, _) =
+    tasks.all(() => prompt_save("./{name}", text, file, may_replace), () => hold_turn(name, stall))
+
+  if stall == 1s {
+    expect outcome is :saved and holds(name, text)
+  } else {
+    expect outcome is :failed(:busy) and Fs.files.get(name) == before
+  }
+}
+
+test "a save that gives up doesn't undo another copy's save of the same plan" {
+  run_as_written()
+  file = opened_example()
+  stall = each(1s, 2500ms, 3500ms, 6s)
+  _ = tasks.all(
+    () => prompt_save("plan.txt", revised, file, false),
+    () => {
+      hold_turn("plan.txt", stall)
+      Fs.write_file("plan.txt", revised)
+    },
+  )
+
+  expect holds("plan.txt", revised)
+}
+
+test "if two copies save at once, one is saved and the other is asked" {
+  file = opened_example()
+  theirs = example_file.replace("5 members", "4 members")
+  (first, second) = tasks.all(
+    () => prompt_save("plan.txt", revised, file, false),
+    () => prompt_save("plan.txt", theirs, file, false),
+  )
+
+  expect [first, second] is [:saved, :asked] | [:asked, :saved]
+  expect holds("plan.txt", if first is :saved { revised } else { theirs })
 }
 
 test "after a power cut, the file holds all of the old plan or all of the new one" {
