@@ -26,6 +26,7 @@ None.
     circles of three that there are.
 15. Unless I agree to it, a save never erases any text that opening the file left unread.
 16. An unusual line break, or a comma mixed with `>`, never changes the votes without my being told.
+17. A save never leaves me waiting more than five seconds for its turn at a file.
 
 ## Other rules
 - A version keeps its letter when it moves. A new one gets the first free letter, and every bloc puts
@@ -77,6 +78,9 @@ None.
 - A name that's typed for a save is read like a title, and may be any path. `~` isn't expanded, and no
   folder is made. A save to a folder, a pipe or a device fails, and so does one over a file that
   can't be read.
+- A save gives up as busy after waiting a second and a half for a file. A slow disk has no time limit.
+- A file that a save makes is private to me, and one that it replaces keeps its permissions. One that
+  already holds just the plan's text is left in place, with its date.
 - If a save fails at its last step, when the new plan is already in place, the old contents are put
   back. If the disk fails at that too, the file may hold all of the new plan.
 - `q` asks only if the plan is unsaved, and Ctrl-C never asks. The report is also printed

@@ -74,7 +74,9 @@ Nothing saves by itself. The report's panel has the file's name in its title, wi
 plan differs from the one last opened or saved. Only then does `q` ask first, and offer to save. A save
 asks before it replaces a file, unless that's the plan's own, nobody else has changed it and it has no
 Result heading. A save writes just the plan, so replacing a report loses everything from "Result" on,
-including any notes. If a save fails, the screen says why, and the old file is kept.
+including any notes. If a save fails, the screen says why, and the old file is kept. If another copy of
+the program is stalled in saving the same file, a save gives up within five seconds and says that the
+file is busy.
 
 ## What's proved
 The proofs here and in the next section are about the results that the program works out. Reading
@@ -113,6 +115,7 @@ Saving is proved only in part:
 - Unless a save has permission to replace a file, it writes only where it expects to lose nothing: where
   there's no file, or the file holds the text that's being saved, or it holds just what was last opened
   or saved and no Result heading was found in that.
+- A save takes at most two turns at writing a file, and asks to wait at most a second and a half for each.
 - A save counts as done only once the current plan's text has been written, and "save and quit" quits
   only then.
 - Saving leaves the plan and the undo history alone. After a save that doesn't happen, the plan keeps
@@ -148,6 +151,8 @@ That the report prints those circles in that order, once each and with no others
   place in the example's file.
 - That a file holds all of the old plan or all of the new one after a power cut at any step of a save,
   and the old one if any one step fails.
+- That a save ends within five seconds if any one call fails, or another copy has the file. A script
+  also tries both on the built program, and a leased file, where strace can be run.
 - Which keys save, when "Replace?" is asked, and what it says will be lost.
 - The report's words, letters and numbers, including which version it names as the winner. For
   generated boards, the "would beat" lines, the verdict on the order and the line about another

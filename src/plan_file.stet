@@ -3,6 +3,7 @@ import file_changes { Snapshot }
 import io
 import printf
 import system
+import tasks
 import unicode
 import ./plan { Plan }
 import ./plan_text { has_result_heading }
@@ -25,12 +26,17 @@ pub fn open(path: Path) -> (Plan, PlanFile) {
 // seen.
 pub fn save(path: Path, text: Str, own: PlanFile?, may_replace: Bool) -> PlanFile? {
   // Every write is of a whole file, and of this one.
-  claim never uses files except [files.read, Snapshot.replace_if_unchanged]
-  claim before Snapshot.replace_if_unchanged(_, target, _) { identical(target, path) }
+  claim never uses files except [files.read, io.update]
+  claim never uses io.update except [replace_if_unchanged]
+  claim before io.update(target, _, _, _) { identical(target, path) }
+
+  // It takes at most two turns at the file, and never asks to wait long for one.
+  claim io.update.calls.size <= 2
+  claim before io.update(_, _, wait, _) { wait <= 1500ms }
 
   // Without her consent, nothing is overwritten but what she last opened or saved, or this text.
   // If what she opened has a Result heading, she hasn't seen the rest.
-  claim before Snapshot.replace_if_unchanged(seen, _, _) {
+  claim before replace_if_unchanged(seen, _, _) {
     if seen.bytes is some(lost) and not may_replace {
       lost == text.bytes
         or (own is some(file)
@@ -45,7 +51,7 @@ pub fn save(path: Path, text: Str, own: PlanFile?, may_replace: Bool) -> PlanFil
     identical(file.path, path)
       and file.contents is some(known)
       and known.value == text.bytes
-      and any Snapshot.replace_if_unchanged(_, _, written) returned _ { written == text.bytes }
+      and any replace_if_unchanged(_, _, written) returned _ { written == text.bytes }
   }
 
   kind = io.stat(path)?.kind
@@ -54,21 +60,47 @@ pub fn save(path: Path, text: Str, own: PlanFile?, may_replace: Bool) -> PlanFil
   // A pipe could block for ever, and a device keeps nothing.
   if kind is not none and kind != :file { fail io.error(path, :not_file) }
 
+  system.private_file_modes()  // This is for a new file. One that's replaced keeps its mode.
   expected = if may_replace {
-    file_changes.snapshot(path)
+    look_at(path)
   } else if kind is none {
     Snapshot { bytes: none }
   } else {
-    try last_seen(path, own)
+    seen = try last_seen(path, own)
+    if look_at(path).bytes != seen.bytes { return none }
+    seen
   }
 
-  expected.replace_if_unchanged(path, text) catch error {
+  replace_if_unchanged(expected, path, text) catch error {
     if error.reason is :changed { return none }
-    put_back(path, expected, text)
+    if error.may_be_partly_done { put_back(path, expected, text) }
     fail error
   }
 
   PlanFile { path, contents: Frozen.of(copy text.bytes) }
+}
+
+// How long to wait for a turn at a file. A save waits at most three times: to read the file, to
+// write it, and to put the old text back or word a question. That has to be under five seconds.
+const max_wait = 1500ms
+
+// Opening a file waits while another program has a lease on it, as a file server may, and io.update
+// has no limit for that. So a file is always looked at before it's replaced.
+fn look_at(path: Path) -> Snapshot {
+  tasks.limit_waits(max_wait, () => file_changes.snapshot(path))
+}
+
+// Fails with `changed` unless the file is as expected, and with `busy` if its turn doesn't come.
+// Snapshot's own method has no such limit, and a deadline around it would also stop a slow disk.
+fn replace_if_unchanged(expected: Snapshot, path: Path, contents: [u8]) {
+  var has_begun = false
+  io.update(path, wait: max_wait, found => {
+    if found != expected.bytes { fail io.error(path, :changed) }
+    has_begun = true
+    copy contents
+  }) catch error {
+    fail io.Error { ..error, may_be_partly_done: has_begun }
+  }
 }
 
 // A save's last step can fail when the new text has already taken the old file's place.
@@ -77,7 +109,7 @@ fn put_back(path: Path, earlier: Snapshot, text: Str) {
 
   // This usually fails with `changed`, as the text never got there. The caller reports its own
   // failure.
-  Snapshot { bytes: copy text.bytes }.replace_if_unchanged(path, contents) catch _ {}
+  replace_if_unchanged(Snapshot { bytes: copy text.bytes }, path, contents) catch _ {}
 }
 
 // Returns what was last opened or saved, if `path` is the plan's own file and all of it was read.
@@ -101,7 +133,8 @@ pub fn loss_at(path: Path, own: PlanFile?) -> Loss {
   if own is not some(file) or not file.is_at(path) { return :whole_file }
 
   // If it can't be read, she's warned of the worst.
-  contents = io.read(path) catch _ { return :whole_file }
+  found = look_at(path) catch _ { return :whole_file }
+  contents = found.bytes else return :whole_file
   if not has_result_heading(contents) { return :whole_file }
   if file.contents?.value == contents { :unread_text } else { :unread_text_and_changes }
 }

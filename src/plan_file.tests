@@ -10,6 +10,8 @@ const revised = example_file.replace("5 members", "6 members")
 
 fn holds(name: Str, text: Str) -> Bool { Fs.files.get(name) == text.bytes }
 
+fn mode_of(path: Path) -> Int? { (try file_details.metadata(path, follow: true)).mode & 0o777 }
+
 fn opened_example() -> PlanFile {
   io.save("plan.txt", example_file)
   open("plan.txt").1
@@ -48,6 +50,14 @@ test "her own file is made again if it was removed" {
   file = opened_example()
   io.remove("plan.txt")
   expect save("plan.txt", revised, file, false) is not none and holds("plan.txt", revised)
+}
+
+test "a new file is private, and one that's replaced keeps its mode" {
+  file = save("plan.txt", example_file, none, false)
+  expect mode_of("plan.txt") == 0o600
+  file_details.chmod("plan.txt", 0o664)
+  expect save("plan.txt", revised, file, each(true, false)) is not none
+  expect mode_of("plan.txt") == 0o664
 }
 
 test "a save to a folder, a device or a missing folder fails" {

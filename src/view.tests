@@ -1,4 +1,5 @@
 // A Session runs the view with no terminal.
+import io
 import system { FakeDisk }
 import ./helpers { SampleBloc, a, b, c, divided_samples, first_versions, model_tally, ranking_of }
 import ./helpers { example_file, unusual_breaks, written }
@@ -686,6 +687,17 @@ test "a save that fails says why, and the plan keeps its file and stays unsaved"
   expect trial.screen.contains("The plan can't be saved: ") and trial.screen.contains(reason)
   expect trial.screen.contains("Report on plan.txt (unsaved)")
   expect file_text("plan.txt") == example_file and Fs.files.size == 1
+}
+
+test "if another copy has the file, a save on the way out says that it's busy, and she goes on" {
+  var trial = opened(example_file, "\t-")
+  folder = io.Folder.open_to_edit(".")
+  :ok(_turn) = Disk.draft_in_turn(folder.handle, "plan.txt", :writable, none) else panic("no turn")
+  trial.press("qs")
+  expect trial.screen.contains("The plan can't be saved: ") and trial.screen.contains("busy")
+  expect trial.shows_unsaved() and not trial.session.has_quit()
+  trial.press("Sother.txt\r")
+  expect file_text("other.txt") == with_maintainers(4) and file_text("plan.txt") == example_file
 }
 
 test "the end of a long name shows when she's asked, and when it's saved" {

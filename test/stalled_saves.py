@@ -1,18 +1,39 @@
 #!/usr/bin/env python3
-"""Saves with the built program, $PROGRAM, while strace fails or stalls a system call."""
+"""Saves with the built program, $PROGRAM, while a call fails or another process has the file."""
 import contextlib
+import fcntl
 import glob
 import os
+import re
 import select
 import shutil
 import signal
 import subprocess
 import sys
+import tempfile
 import time
 
 from driver import read, run, start
 
 STRACE = ["strace", "-o", "/dev/null"]
+START = os.getcwd()
+END_OF_FRAME = b"\x1b[?2026l"
+
+
+def screen_after(output):
+    """Plays each whole frame in turn, since one may draw just the cells that have changed."""
+    cells, row, column = [[" "] * 80 for _ in range(24)], 0, 0
+    frames = output.rpartition(END_OF_FRAME)[0].decode()
+    for numbers, command, char in re.findall(r"\x1b\[([ -?]*)([@-~])|(.)", frames):
+        if command == "H":
+            row, column = (int(number) - 1 for number in (numbers or "1;1").split(";"))
+        elif command == "K":
+            first = 0 if numbers == "2" else column
+            cells[row][first:] = " " * (80 - first)
+        elif char and column < 80:
+            cells[row][column] = char
+            column += 1
+    return "\n".join("".join(line) for line in cells)
 
 
 class Copy:
@@ -20,18 +41,22 @@ class Copy:
 
     def __init__(self, report, wrapper):
         self.program, self.keyboard = start(report, "plan.txt", wrapper=wrapper)
+        self.output = b""
 
     def press(self, keys):
         os.write(self.keyboard, keys.encode())
 
     def wait_for(self, *texts, seconds=5):
-        """Returns what's drawn from now until one of the texts is."""
-        drawn, deadline = b"", time.monotonic() + seconds
-        while not any(text.encode() in drawn for text in texts):
+        """Returns the screen once it shows one of the texts."""
+        deadline = time.monotonic() + seconds
+        while True:
+            screen = screen_after(self.output)
+            if any(text in screen for text in texts):
+                return screen
+
             is_ready = select.select([self.keyboard], [], [], max(deadline - time.monotonic(), 0))[0]
-            assert is_ready, f"after {seconds} s it didn't show {texts}, but {drawn[-200:]}"
-            drawn += os.read(self.keyboard, 65536)
-        return drawn.decode(errors="replace")
+            assert is_ready, f"after {seconds} s it didn't show {texts}, but\n{screen}"
+            self.output += os.read(self.keyboard, 65536)
 
     def quit(self):
         self.press("q")
@@ -50,27 +75,25 @@ def running(report, wrapper=()):
 
 
 def save_example():
-    """Returns a function that gives the example's file with some number of Maintainers."""
+    """Saves plan.txt in a new folder. The result gives its text for any number of Maintainers."""
+    os.chdir(tempfile.mkdtemp(dir=START))
     run("xqsplan.txt\r", "report.txt")
     example = read("plan.txt")
     return lambda members: example.replace("5 members", f"{members} members")
 
 
-def check_failed_close():
+def check_failed_close(number):
     example_with = save_example()
-    fault = ["-P", "plan.txt", "-e", "inject=close:error=EIO:when=2"]
+    fault = ["-P", "plan.txt", "-e", f"inject=close:error=EIO:when={number}"]
     with running("report.txt", STRACE + fault) as copy:
         copy.press("\t+")
         copy.wait_for("unsaved")
         copy.press("s")
-        drawn = copy.wait_for("Saved to plan.txt.", "The plan can't be saved: ")
-        if "Saved to" in drawn:
+        screen = copy.wait_for("Saved to plan.txt.", "The plan can't be saved: ")
+        if "Saved to" in screen:
             assert read("plan.txt") == example_with(6)
         else:
-            assert read("plan.txt") == example_with(5)
-            copy.press("q")
-            copy.wait_for("The plan is unsaved.")
-            copy.press("n")
+            assert "(unsaved)" in screen and read("plan.txt") == example_with(5)
 
         copy.press("Sother.txt\r")
         copy.wait_for("Saved to other.txt.", seconds=30)
@@ -105,13 +128,31 @@ def check_stalled_copy():
         second.quit()
 
 
+def check_leased_file():
+    example_with = save_example()
+    signal.signal(signal.SIGIO, signal.SIG_IGN)  # This is the request to give a lease up.
+    with running("report.txt") as copy:
+        with open("plan.txt") as leased:
+            try:
+                fcntl.fcntl(leased, fcntl.F_SETLEASE, fcntl.F_WRLCK)
+            except OSError:
+                return print("this disk has no leases, so a leased file wasn't tried")
+
+            copy.press("\t+s")
+            copy.wait_for("busy")
+
+        copy.press("s")
+        copy.wait_for("Saved to plan.txt.", seconds=30)
+        assert read("plan.txt") == example_with(6)
+        copy.quit()
+
+
 if not shutil.which("strace") or subprocess.run(STRACE + ["true"]).returncode != 0:
     with open(os.environ["SKIP_FILE"], "w") as reason:
         reason.write("strace can't be run here")
     sys.exit()
 
-for check in (check_failed_close, check_stalled_copy):
-    os.mkdir(check.__name__)
-    os.chdir(check.__name__)
-    check()
-    os.chdir("..")
+for number in range(2, 7):  # The first close is that of opening the plan, and these are the save's.
+    check_failed_close(number)
+check_stalled_copy()
+check_leased_file()
