@@ -78,6 +78,22 @@ including any notes. If a save fails, the screen says why, and the old file is k
 the program is stalled in saving the same file, a save gives up within five seconds and says that the
 file is busy.
 
+## Limits
+- The letters end at ZZZ, so a plan has at most 18,278 versions. At 200 versions and 100 blocs, each
+  change takes about half a second.
+- A title or a name that's just an invisible character, such as U+200B, isn't refused as blank.
+- On a terminal that doesn't mark pastes, a second pasted line runs as keys.
+- Two lines of a file that are joined by a slip, or by a control character that isn't named above, such
+  as U+001E, may open as one. A file that's cut short may open as a smaller plan.
+- A newly saved file is private to its owner, even in a shared folder.
+- A failed save may leave the whole plan under its new name, or a hidden `.saving~` file.
+- If another program, such as a file server, takes a lease on the file in the middle of a save, it can
+  hold the save up for over five seconds.
+- Saving to the file that the report is redirected to loses the report. `--report` gives it again.
+- `q` doesn't ask if someone else has removed or changed the plan's file.
+- After a signal the program has five seconds to end, so if it's in the middle of a slower change, it
+  prints no report.
+
 ## What's proved
 The proofs here and in the next section are about the results that the program works out. Reading
 what's typed or opened, acting on a key, and putting the results into words are only tested. Nor do the
@@ -166,6 +182,5 @@ That the report prints those circles in that order, once each and with no others
 - The screen, undo, printing and the keys, including that a key acts on the selected line or bloc.
 
 A script enters 60 versions and 40 blocs into the built program, and works out the counts, the circles
-and the "could win" list again. It also saves that plan and opens it. The only limit is that the
-letters end at ZZZ, which slow/last_letter.py checks, but at 200 versions and 100 blocs each change
-takes about half a second.
+and the "could win" list again. It also saves that plan and opens it. slow/last_letter.py fills an
+outline up to ZZZ.
