@@ -1,8 +1,8 @@
 // These tests run the real main on a fake terminal. Time is simulated, so waiting takes no time.
 import sockets { FakeSignals }
 import system { FakeDisk, FakeEnv, FakeLog, FakeStdin, FakeStdout }
-import unix { FakeTerminal }
-import ./helpers { bloc, example_file, unusual_breaks }
+import unix { FakeTerminal, SignalKind }
+import ./helpers { bloc, example_file, first_versions, unusual_breaks }
 import ./voting { Bloc }
 
 with Env = FakeEnv.new(),
@@ -37,6 +37,27 @@ test "the terminal is put back after SIGTERM, and the work is printed" {
   _ = main()
   expect Terminal.mode is :normal and Signals.exit_signal == :term
   expect has_printed_example()
+}
+
+test "SIGINT, SIGQUIT and SIGHUP print the plan without what's in a form, and don't save it" {
+  run_as_written()
+  Fs.write_file("plan.txt", example_file)
+  Env.arguments = ["plan.txt"]
+  Stdin.after(1s, "\t+mHalf")
+  signal = each(SignalKind.int, SignalKind.quit, SignalKind.hup)
+  Signals.after(2s, signal)
+  _ = main()
+  changed = plan_text.parse(example_file.replace("5 members", "6 members"))
+  expect Stdout.out.ends_with(report.printed(changed)) and Signals.exit_signal == signal
+  expect holds("plan.txt", example_file)
+}
+
+test "a plan whose versions were all deleted prints just its blocs" {
+  run_as_written()
+  Stdin.after(1s, "mOld\rmNew\rbMaintainers of the core\r3\rB\r\t\tddqy")
+  expect main() == 0
+  (_, printed) = Stdout.out.cut_last_bytes("\x1b[?1049l")  // This leaves the full screen.
+  expect printed == "Blocs\n  Maintainers of the core (3 members): no preferences\n"
 }
 
 test "it says so if there's no terminal" {
@@ -88,6 +109,20 @@ test "--report prints a saved plan's report, or a printed one's, with no termina
   Fs.write_file("plan.txt", each(example_file, report.printed(Plan.example())))
   Env.arguments = ["--report", "plan.txt"]
   expect main() == 0 and Stdout.out == report.printed(Plan.example()) and Log.lines.is_empty()
+}
+
+test "an agenda's tenth count lines up under its question, and its numbers have no commas" {
+  run_as_written()
+  motions = first_versions(11).map(version => "  {version} (x)\n").join("")
+  Fs.write_file("plan.txt", "Outline\n{motions}Blocs\n  All (1,200 members): K\n")
+  Env.arguments = ["--report", "plan.txt"]
+  expect main() == 0 and Stdout.out.contains("\nAgenda, with 1200 members taking part\n")
+  expect Stdout.out.contains(
+    "\n  9. Replace A (x) with J (x)?\n"
+      + "     0 for, 0 against, 1200 abstaining. Tied, so A stands.\n"
+      + "  10. Replace A (x) with K (x)?\n"
+      + "      1200 for, 0 against, 0 abstaining. Carried, so K replaces A.\n\n"
+  )
 }
 
 test "--report needs a name" {

@@ -100,7 +100,8 @@ test "a bad line is refused, with its number and what's wrong" {
 }
 
 test "a ranking can't mix a comma with >, though the rest of its line may have both" {
-  ranking = each("D, E > A", "D, E > rest", "D > E,")
+  // The last also names a version that isn't there, and ranks one twice.
+  ranking = each("D, E > A", "D, E > rest", "D > E,", "F > D, D")
   expect refusal(edited(10, "  Sponsors (4 members): {ranking}")) == BadLine {
     number: 10,
     problem: "Don't mix commas with >. Write > for better than, and = for equals.",

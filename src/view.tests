@@ -1,6 +1,7 @@
 // A Session runs the view with no terminal.
+import file_details
 import io
-import system { FakeDisk }
+import system { FakeDisk, FileTime }
 import ./helpers { SampleBloc, a, b, c, divided_samples, first_versions, model_tally, ranking_of }
 import ./helpers { example_file, unusual_breaks, written }
 import ./plan { Plan }
@@ -12,6 +13,7 @@ const up = "\x1b[A"
 const down = "\x1b[B"
 const right = "\x1b[C"
 const left = "\x1b[D"
+const delete = "\x1b[3~"
 const escape = "\x1b"
 const clear_field = "\x15"
 
@@ -177,6 +179,37 @@ test "a move that can't be made says why, until the next key" {
 test "versions can be deleted until none is left" {
   expect after("x{down}d").outline() == "A C D .E"
   expect after("x{down.repeat(4)}dddddd").outline() == ""
+}
+
+test "the Delete key removes the selected line or bloc, and Enter edits the next bloc" {
+  var trial = after("x{down}{delete}")
+  expect trial.outline() == "A C D .E"
+  trial.press("\t{down}{delete}")
+  expect trial.app.plan.blocs.map(bloc => bloc.name) == ["Maintainers", "Stewards", "Users"]
+  words = trial.report_words()
+  expect words.contains("C (Cap each grant) wins.") and words.contains("C beats every rival.")
+  expect words.contains(
+    "Agenda, with 11 members taking part 1. Replace A (Current policy) with C (Cap each grant)? "
+      + "5 for, 4 against, 2 abstaining. Carried, so C replaces A."
+  )
+  trial.press("\r")
+  expect trial.screen.contains("Edit the bloc") and trial.screen.contains("Name     Stewards")
+  expect trial.screen.contains("Ranking  A > C > E > D ")
+}
+
+test "a form's heading names the selected version" {
+  var trial = after("x{down}a")
+  expect trial.screen.contains("New amendment to B (Pay maintainers)")
+  trial.press("{escape}e")
+  expect trial.screen.contains("Rename B") and trial.screen.contains("Title    Pay maintainers ")
+}
+
+test "a bloc outlasts the versions that it ranked, and its long name is cut short in the list" {
+  var trial = after("mOld\rmNew\rbMaintainers of the core\r3\rB\r\t\td")
+  expect trial.screen.contains("Maintainers o…  3  no preferences")
+  expect trial.screen.contains("A (Old) wins unopposed.")
+  trial.press("d")
+  expect trial.screen.contains("Would the order of voting decide the result?")
 }
 
 test "the example never replaces the chair's own work" {
@@ -524,6 +557,13 @@ test "? explains the keys, which do nothing until it's closed" {
   expect after("x?{escape}d").outline() == "B .C D .E"
 }
 
+test "a second ? closes the help" {
+  var trial = after("x{down}a{escape}e{escape}?")
+  expect trial.screen.contains("Help (Esc closes)")
+  trial.press("?")
+  expect not trial.screen.contains("Help") and trial.app.dialog is none
+}
+
 test "the keys for saving are listed, and the whole help still fits on 24 rows" {
   expect after("x").screen.contains("s save")
   shown = after("x?").screen
@@ -720,6 +760,32 @@ test "if that save fails or is cancelled it doesn't quit, nor does the next one"
   expect not trial.session.has_quit() and trial.screen.contains("Report (unsaved)")
   trial.press("splan.txt\r")
   expect not trial.session.has_quit() and trial.screen.contains("Saved to plan.txt.")
+}
+
+test "n at \"Replace?\" keeps the file, and a save on the way out then doesn't quit" {
+  Fs.write_file("other.txt", "Minutes")
+  var trial = after("xqsother.txt\r")
+  expect trial.screen.contains("Replace other.txt?")
+  trial.press("n")
+  expect trial.app.dialog is none and not trial.session.has_quit() and trial.shows_unsaved()
+  expect file_text("other.txt") == "Minutes"
+}
+
+test "saving a plan that hasn't changed leaves its file's date alone" {
+  var trial = opened(example_file, "")
+  long_ago = FileTime.from_seconds(1_000_000_000)
+  file_details.set_times("plan.txt", long_ago, long_ago)
+  trial.press("s")
+  expect trial.screen.contains("Saved to plan.txt.")
+  expect file_details.metadata("plan.txt", follow: true)?.modified == long_ago
+}
+
+test "a name that begins with ~ isn't expanded, and no folder is made for it" {
+  var trial = opened(example_file, "")
+  folders = Fs.folders
+  trial.press("S~/plan.txt\r")
+  expect trial.screen.contains("The plan can't be saved: no such file or folder.")
+  expect Fs.files.keys() == ["plan.txt"] and Fs.folders == folders
 }
 
 const example_report = report.printed(Plan.example())
