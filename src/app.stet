@@ -4,7 +4,7 @@ import ./meeting { play }
 import ./orders { cannot_win, contenders }
 import ./outline { Move, has_same_versions }
 import ./plan { Plan }
-import ./plan_file { Loss, PlanFile, shown_name }
+import ./plan_file { Loss, PlanFile, SaveOutcome }
 import ./report { Paragraph, report, saved_form }
 import ./version { Version }
 import ./voting { Bloc, Members }
@@ -37,8 +37,9 @@ pub type App {
   // The view runs several times for each key, so the report is only worked out after a change.
   pub readonly report: Frozen<List<Paragraph>>,
   pub readonly file: PlanFile?,
-  // The plan that was last opened or saved. It's kept as text, since two rankings can number their
-  // places differently and still be the same to the chair.
+  // The plan that was last opened or saved, as a save would write it. That may not be what's in
+  // `PlanFile.contents`, since a file can have its own spelling, or a report below the plan. It's
+  // kept as text, since two rankings can number their places differently and mean the same.
   last_saved: Frozen<Text>,
   pub readonly is_unsaved: Bool = false,
   // The plan before each change, with the latest last.
@@ -82,31 +83,27 @@ pub fn App.undo(edit self) {
   }
 }
 
-pub type SaveOutcome = saved | needs_consent | failed
-
 // Once a save has succeeded, `path` is the plan's file.
 pub fn App.save(edit self, path: Path, may_replace: Bool) -> SaveOutcome {
   claim identical(@plan, old @plan) and identical(@history, old @history)
   claim before plan_file.save(_, text, _, _) { text == saved_form(old @plan) }
-  claim (result is :saved) == any plan_file.save(_, _, _, _) returned file { file is not none }
-  claim if result is :saved {
+  claim (result is :saved(_))
+    == any plan_file.save(_, _, _, _) returned outcome { outcome is :saved(_) }
+  claim if result is :saved(_) {
     not @is_unsaved
   } else {
     identical(@file, old @file) and identical(@last_saved, old @last_saved)
   }
 
   text = saved_form(@plan)
-  written = plan_file.save(path, text, @file, may_replace) catch error {
-    @notice = "The plan can't be saved: {error.reason}."
-    return :failed
+  outcome = plan_file.save(path, text, @file, may_replace)
+  if outcome is :saved(file) {
+    @file = file
+    @last_saved = Frozen.of(text)
+    @is_unsaved = false
   }
 
-  file = written else return :needs_consent
-  @file = file
-  @last_saved = Frozen.of(text)
-  @is_unsaved = false
-  @notice = "Saved to {shown_name(path)}."
-  :saved
+  outcome
 }
 
 fn App.select(edit self, version: Version) {

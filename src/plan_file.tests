@@ -18,9 +18,9 @@ fn opened_example() -> PlanFile {
 }
 
 test "a new file is made without asking, and then it's the plan's own" {
-  file = save("plan.txt", example_file, none, false) else panic("it asked")
+  :saved(file) = save("plan.txt", example_file, none, false) else panic("it wasn't saved")
   expect holds("plan.txt", example_file) and file.path.display() == "plan.txt"
-  expect save("plan.txt", revised, file, false) is not none and holds("plan.txt", revised)
+  expect save("plan.txt", revised, file, false) is :saved(_) and holds("plan.txt", revised)
   expect Fs.files.size == 1
 }
 
@@ -28,50 +28,67 @@ test "the plan's own file is replaced without asking, under any of its names" {
   file = opened_example()
   file_details.make_symlink("plan.txt", "link.txt")
   path: Path = each("plan.txt", "./plan.txt", "/here/plan.txt", "link.txt")
-  expect save(path, revised, file, false) is not none and holds("plan.txt", revised)
+  expect save(path, revised, file, false) is :saved(_) and holds("plan.txt", revised)
 }
 
 test "any other file is kept until she agrees, even if it holds the same plan" {
   own = if each(true, false) { opened_example() } else { none }
   other = each("", "Minutes", example_file)
   io.save("other.txt", other)
-  expect save("other.txt", revised, own, false) is none and holds("other.txt", other)
-  expect save("other.txt", revised, own, true) is not none and holds("other.txt", revised)
+  expect save("other.txt", revised, own, false) is :needs_consent(:whole_file)
+    and holds("other.txt", other)
+  expect save("other.txt", revised, own, true) is :saved(_) and holds("other.txt", revised)
 }
 
 test "so is her own, if another program has changed or made it" {
   file = if each(true, false) { opened_example() } else { PlanFile.unmade("plan.txt") }
   theirs = each("", example_file + "\n", example_file.replace("Users", "Peers"))
   io.save("plan.txt", theirs)
-  expect save("plan.txt", revised, file, false) is none and holds("plan.txt", theirs)
+  expect save("plan.txt", revised, file, false) is :needs_consent(:whole_file)
+    and holds("plan.txt", theirs)
+}
+
+test "a save over a file that can't be read fails, after any question that it would ask anyway" {
+  has_notes = each(false, true)
+  io.save("plan.txt", example_file + if has_notes { "Result\nNotes" } else { "" })
+  (_, file) = open("plan.txt")
+  file_details.chmod("plan.txt", 0o200)
+  outcome = save("plan.txt", revised, file, false)
+  expect if has_notes {
+    outcome is :needs_consent(:whole_file)
+  } else {
+    outcome is :failed(:denied)
+  }
+
+  expect save("plan.txt", revised, file, true) is :failed(:denied)
 }
 
 test "her own file is made again if it was removed" {
   file = opened_example()
   io.remove("plan.txt")
-  expect save("plan.txt", revised, file, false) is not none and holds("plan.txt", revised)
+  expect save("plan.txt", revised, file, false) is :saved(_) and holds("plan.txt", revised)
 }
 
 test "a new file is private, and one that's replaced keeps its mode" {
-  file = save("plan.txt", example_file, none, false)
+  :saved(file) = save("plan.txt", example_file, none, false) else panic("it wasn't saved")
   expect mode_of("plan.txt") == 0o600
   file_details.chmod("plan.txt", 0o664)
-  expect save("plan.txt", revised, file, each(true, false)) is not none
+  expect save("plan.txt", revised, file, each(true, false)) is :saved(_)
   expect mode_of("plan.txt") == 0o664
 }
 
 test "a save to a folder, a device or a missing folder fails" {
   io.make_folders("plans")
   may_replace = each(true, false)
-  expect save("plans", revised, none, may_replace) fails io.Error { reason: :is_folder, .. }
-  expect save("/dev/null", revised, none, may_replace) fails io.Error { reason: :not_file, .. }
-  expect save("no/plan.txt", revised, none, may_replace) fails io.Error { reason: :missing, .. }
+  expect save("plans", revised, none, may_replace) is :failed(:is_folder)
+  expect save("/dev/null", revised, none, may_replace) is :failed(:not_file)
+  expect save("no/plan.txt", revised, none, may_replace) is :failed(:missing)
 }
 
 test "a full disk leaves the old file, and nothing beside it" {
   file = opened_example()
   Fs.free_bytes = each(0, 100)
-  expect save("plan.txt", revised, file, each(true, false)) fails io.Error { reason: :full, .. }
+  expect save("plan.txt", revised, file, each(true, false)) is :failed(:full)
   expect holds("plan.txt", example_file) and Fs.files.size == 1
 }
 
@@ -79,21 +96,15 @@ test "whichever step of a save fails, the old file is as it was" {
   file = opened_example()
   step = each(0..10)
   Fs.failing_changes = [step]
-  is_saved = (save("plan.txt", revised, file, each(true, false)) is not none) catch _ { false }
+  is_saved = save("plan.txt", revised, file, each(true, false)) is :saved(_)
   expect holds("plan.txt", if is_saved { revised } else { example_file })
   if step == 9 { expect is_saved }  // So no step was left out.
 }
 
-type Outcome = saved | asked | failed(system.FsError)
-
 // Expects the save to end within five seconds. The limit here only stops one that never would.
-fn prompt_save(path: Path, text: Str, own: PlanFile?, may_replace: Bool) -> Outcome {
+fn prompt_save(path: Path, text: Str, own: PlanFile?, may_replace: Bool) -> SaveOutcome {
   start = Clock.monotonic()
-  outcome: Outcome = tasks.limit_waits(1m, () => {
-    written = save(path, text, own, may_replace) catch error { return Outcome.failed(error.reason) }
-    if written is none { :asked } else { :saved }
-  })
-
+  outcome = tasks.limit_waits(1m, () => save(path, text, own, may_replace))
   expect Clock.monotonic() - start < 5s
   outcome
 }
@@ -103,11 +114,11 @@ test "whichever call fails, a save ends promptly, and she can save elsewhere" {
   call = each(0..80)
   Fs.failing_calls = [call]
   outcome = prompt_save("plan.txt", revised, file, each(true, false))
-  expect holds("plan.txt", if outcome is :saved { revised } else { example_file })
+  expect holds("plan.txt", if outcome is :saved(_) { revised } else { example_file })
   if call == 79 { expect Fs.failing_calls.size == 1 }  // So no call was left out.
 
   Fs.failing_calls = []
-  expect prompt_save("other.txt", revised, file, false) is :saved
+  expect prompt_save("other.txt", revised, file, false) is :saved(_)
 }
 
 // Does what another copy's save does if it stalls for a while, and then gives up.
@@ -131,7 +142,7 @@ test "however long another copy has the file, a save ends promptly, and says so 
     tasks.all(() => prompt_save("./{name}", text, file, may_replace), () => hold_turn(name, stall))
 
   if stall == 1s {
-    expect outcome is :saved and holds(name, text)
+    expect outcome is :saved(_) and holds(name, text)
   } else {
     expect outcome is :failed(:busy) and Fs.files.get(name) == before
   }
@@ -152,6 +163,25 @@ test "a save that gives up doesn't undo another copy's save of the same plan" {
   expect holds("plan.txt", revised)
 }
 
+test "if a report is put in the file while a save waits for its turn, she's warned of that" {
+  run_as_written()
+  file = opened_example()
+  theirs = example_file + "Result\nNotes"
+  may_replace = each(true, false)
+  (outcome, _) = tasks.all(
+    () => prompt_save("plan.txt", revised, file, may_replace),
+    () => tasks.all(
+      () => hold_turn("plan.txt", 1s),
+      () => {
+        _ = tasks.sleep(500ms)
+        Fs.write_file("plan.txt", theirs)
+      },
+    ),
+  )
+
+  expect outcome is :needs_consent(:unread_text_and_changes) and holds("plan.txt", theirs)
+}
+
 test "if two copies save at once, one is saved and the other is asked" {
   file = opened_example()
   theirs = example_file.replace("5 members", "4 members")
@@ -160,15 +190,15 @@ test "if two copies save at once, one is saved and the other is asked" {
     () => prompt_save("plan.txt", theirs, file, false),
   )
 
-  expect [first, second] is [:saved, :asked] | [:asked, :saved]
-  expect holds("plan.txt", if first is :saved { revised } else { theirs })
+  expect [first, second] is [:saved(_), :needs_consent(_)] | [:needs_consent(_), :saved(_)]
+  expect holds("plan.txt", if first is :saved(_) { revised } else { theirs })
 }
 
 test "after a power cut, the file holds all of the old plan or all of the new one" {
   file = opened_example()
   step = each(0..10)
   Disk.power_loss_after = step
-  is_saved = (save("plan.txt", revised, file, each(true, false)) is not none) catch _ { false }
+  is_saved = save("plan.txt", revised, file, each(true, false)) is :saved(_)
   Disk.restart(each(0..10))
   expect holds("plan.txt", revised) or (not is_saved and holds("plan.txt", example_file))
   if step == 9 { expect is_saved }  // So no step was left out.

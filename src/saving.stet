@@ -1,9 +1,9 @@
-// The questions that the chair is asked on the way to a save.
+// The questions that the chair is asked before she saves or quits, and what she's told afterwards.
 import extra/term_ui as ui
 import ./app { AfterSave, App, NameForm, SaveRequest }
 import ./fields { read_name }
 import ./forms
-import ./plan_file { Loss, loss_at, shown_name, typed_path }
+import ./plan_file { Loss, shown_name, typed_path }
 
 // Saves to the plan's own file, or asks for a name if it has none.
 pub fn save(edit app: App, then: AfterSave) {
@@ -15,13 +15,16 @@ pub fn ask_for_name(edit app: App, then: AfterSave) { app.dialog = :file_name(Na
 
 fn attempt(edit app: App, request: SaveRequest, may_replace: Bool = false) {
   // Her work is never lost by quitting after a save that didn't happen.
-  claim before ui.quit() { App.save returned :saved }
+  claim before ui.quit() { App.save returned :saved(_) }
 
   app.dialog = none
   match app.save(request.path, may_replace) {
-    :saved => if request.then is :quit { ui.quit() }
-    :failed => {}
-    :needs_consent => app.dialog = :replace(request, loss_at(request.path, app.file))
+    :saved(_) => {
+      app.notice = "Saved to {shown_name(request.path)}."
+      if request.then is :quit { ui.quit() }
+    }
+    :needs_consent(loss) => app.dialog = :replace(request, loss)
+    :failed(reason) => app.notice = "The plan can't be saved: {reason}."
   }
 }
 
@@ -51,6 +54,17 @@ pub fn replace_dialog(edit app: App, request: SaveRequest, loss: Loss) {
   ui.dialog("replace", "Replace {shown_name(request.path)}?", width: :fixed(68), () => {
     ui.text("{warning(loss)} Press y to replace it, or Esc to keep it.")
     if ui.is_pressed(:char('y')) { attempt(edit app, request, may_replace: true) }
+    if ui.is_pressed(:char('n')) or ui.is_pressed(:escape) { app.dialog = none }
+  })
+}
+
+pub fn quit_dialog(edit app: App) {
+  ui.dialog("quit", "Print the report and quit?", () => {
+    ui.text(
+      "The plan is unsaved. Press s to save it and quit, y to quit without saving, or Esc to go back."
+    )
+    if ui.is_pressed(:char('s')) { save(edit app, :quit) }
+    if ui.is_pressed(:char('y')) { ui.quit() }
     if ui.is_pressed(:char('n')) or ui.is_pressed(:escape) { app.dialog = none }
   })
 }

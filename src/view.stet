@@ -63,7 +63,7 @@ pub fn show(edit app: App) {
     some(:file_name(_)) => saving.name_dialog(edit app)
     some(:replace(request, loss)) => saving.replace_dialog(edit app, request, loss)
     some(:help) => help.dialog(edit app)
-    some(:quit) => quit_dialog(edit app)
+    some(:quit) => saving.quit_dialog(edit app)
   }
 }
 
@@ -190,15 +190,4 @@ fn status_lines(app: App) {
   }
 
   help.key_row(:anywhere)
-}
-
-fn quit_dialog(edit app: App) {
-  ui.dialog("quit", "Print the report and quit?", () => {
-    ui.text(
-      "The plan is unsaved. Press s to save it and quit, y to quit without saving, or Esc to go back."
-    )
-    if ui.is_pressed(:char('s')) { saving.save(edit app, :quit) }
-    if ui.is_pressed(:char('y')) { ui.quit() }
-    if ui.is_pressed(:char('n')) or ui.is_pressed(:escape) { app.dialog = none }
-  })
 }
