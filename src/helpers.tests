@@ -93,22 +93,3 @@ pub fn outline_after(moves: [(u8, Move)]) -> Outline {
   for (choice, move) in moves { _ = result.move(Int(choice) % 5, move) }
   result
 }
-
-// An editor may start a new line at any of these.
-pub const unusual_breaks: List<Text> = ["\r", "\u{b}", "\u{c}", "\u{85}", "\u{2028}", "\u{2029}"]
-
-pub const example_file = """
-  Outline
-    A (Current policy)
-    B (Pay maintainers)
-      C (Cap each grant)
-    D (Match donations)
-      E (Security work only)
-
-  Blocs
-    Maintainers (5 members): B > C > D = E > A
-    Sponsors (4 members): D > E > A > B > C
-    Stewards (4 members): A > C > B > E > D
-    Users (2 members): E > D > A = C > B
-
-  """

@@ -2,7 +2,8 @@
 import sockets { FakeSignals }
 import system { FakeDisk, FakeEnv, FakeLog, FakeStdin, FakeStdout }
 import unix { FakeTerminal, SignalKind }
-import ./helpers { bloc, example_file, first_versions, unusual_breaks }
+import ./helpers { bloc, first_versions }
+import ./sample_files { example_file, file_text, unusual_breaks, with_maintainers }
 import ./voting { Bloc }
 
 with Env = FakeEnv.new(),
@@ -47,9 +48,9 @@ test "SIGINT, SIGQUIT and SIGHUP print the plan without what's in a form, and do
   signal = each(SignalKind.int, SignalKind.quit, SignalKind.hup)
   Signals.after(2s, signal)
   _ = main()
-  changed = plan_text.parse(example_file.replace("5 members", "6 members"))
+  changed = plan_text.parse(with_maintainers(6))
   expect Stdout.out.ends_with(report.printed(changed)) and Signals.exit_signal == signal
-  expect holds("plan.txt", example_file)
+  expect file_text("plan.txt") == example_file
 }
 
 test "a plan whose versions were all deleted prints just its blocs" {
@@ -101,8 +102,6 @@ test "a key that's pressed with Alt stays in the form, and changes nothing else"
   expect main() == 130 and Stdout.out.ends_with(report.printed(expected))
 }
 
-fn holds(name: Str, text: Str) -> Bool { Fs.files.get(name) == text.bytes }
-
 test "--report prints a saved plan's report, or a printed one's, with no terminal" {
   run_as_written()
   Terminal.attached = false
@@ -151,7 +150,7 @@ test "opening can't be undone, and neither w nor Ctrl-C nor a signal saves" {
   Stdin.after(1s, "u\x1b[Bwuw")
   if each(true, false) { Stdin.after(2s, "\x03") } else { Signals.after(2s, :term) }
   expect main() == 130 and Stdout.out.contains("Result\n  B (Pay maintainers) wins.")
-  expect holds("plan.txt", example_file)
+  expect file_text("plan.txt") == example_file
 }
 
 test "a file with a bad line is refused before any screen opens" {
@@ -169,7 +168,7 @@ test "a file with a bad line is refused before any screen opens" {
   text = example_file.replace(line, edited)
   Fs.write_file("plan.txt", text)
   Env.arguments = if each(true, false) { ["plan.txt"] } else { ["--report", "plan.txt"] }
-  expect main() == 1 and Stdout.out == "" and holds("plan.txt", text)
+  expect main() == 1 and Stdout.out == "" and file_text("plan.txt") == text
   expect Log.lines is [only] and only.starts_with("amendments: plan.txt: line {number}: ")
 }
 
@@ -199,5 +198,5 @@ test "after a failed save, q and s ask for a name again, and then print the repo
   Stdin.after(1s, "xqsnowhere/plan.txt\r")
   Stdin.after(2s, "qsplan.txt\r")
   expect main() == 0 and has_printed_example()
-  expect Stdout.out.contains("no such file or folder") and holds("plan.txt", example_file)
+  expect Stdout.out.contains("no such file or folder") and file_text("plan.txt") == example_file
 }

@@ -1,6 +1,7 @@
-import ./helpers { Places, b, d, example_file, ranking_of, unusual_breaks, written }
+import ./helpers { Places, b, d, ranking_of, written }
 import ./outline { Move }
 import ./report { printed, saved_form }
+import ./sample_files { example_file, unusual_breaks }
 import ./voting { Bloc, Members }
 
 test "the example opens from its file, and from its whole report" {

@@ -1,9 +1,10 @@
 import random
 import ./helpers { SampleBloc, bloc, blocs_of, divided_board, first_versions }
-import ./helpers { divided_samples, example_file, model_tally }
+import ./helpers { divided_samples, model_tally }
 import ./outline { Move }
 import ./plan_text
 import ./ranking { Ranking }
+import ./sample_files { example_file }
 import ./voting { count_votes }
 
 // Returns a plan of motions whose titles are "a", "b" and so on.

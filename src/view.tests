@@ -3,10 +3,11 @@ import file_details
 import io
 import system { FakeDisk, FileTime }
 import ./helpers { SampleBloc, a, b, c, divided_samples, first_versions, model_tally, ranking_of }
-import ./helpers { example_file, unusual_breaks, written }
+import ./helpers { written }
 import ./plan { Plan }
 import ./plan_file { PlanFile }
 import ./plan_text
+import ./sample_files { example_file, file_text, unusual_breaks, with_maintainers }
 import ./version { Version }
 
 const up = "\x1b[A"
@@ -627,8 +628,6 @@ test "q asks only when the plan is unsaved, even if it's been emptied" {
   expect not opened(example_file, each("dq", "ddddd\tddddq")).session.has_quit()
 }
 
-fn file_text(name: Str) -> Text? { (try Fs.files.get(name)).utf8_lossy() }
-
 test "the first save makes the file, from any panel" {
   var trial = started_with("plan.txt", each("x", "x\t", "x\t\t"))
   expect trial.shows_unsaved() and file_text("plan.txt") is none
@@ -697,9 +696,9 @@ test "s asks before it replaces another program's change, and u goes back past a
   trial.press(escape)
   expect file_text("plan.txt") == theirs and trial.shows_unsaved()
   trial.press("sy")
-  expect file_text("plan.txt") == example_file.replace("5 members", "6 members")
+  expect file_text("plan.txt") == with_maintainers(6)
   trial.press("+s")
-  expect file_text("plan.txt") == example_file.replace("5 members", "7 members")
+  expect file_text("plan.txt") == with_maintainers(7)
   expect not trial.shows_unsaved()
   trial.press("u")
   expect trial.app.plan.blocs[0].members == 6 and trial.shows_unsaved()
@@ -750,7 +749,7 @@ test "the end of a long name shows when she's asked, and when it's saved" {
 test "q and then s saves and quits, and y quits without saving" {
   expect opened(example_file, "\t+qy").session.has_quit() and file_text("plan.txt") == example_file
   expect opened(example_file, "\t+qs").session.has_quit()
-  expect file_text("plan.txt") == example_file.replace("5 members", "6 members")
+  expect file_text("plan.txt") == with_maintainers(6)
   expect after("xqsplan.txt\ry").session.has_quit() and file_text("plan.txt") == example_file
 }
 
@@ -790,8 +789,6 @@ test "a name that begins with ~ isn't expanded, and no folder is made for it" {
 
 const example_report = report.printed(Plan.example())
 const annotated_report = example_report + "Notes: call the treasurer.\n"
-
-fn with_maintainers(members: Int) -> Text { example_file.replace("5 members", "{members} members") }
 
 fn Trial.warns_of_unread_text(self) -> Bool {
   @screen.contains(`Everything from "Result" on will be lost`)
