@@ -4,6 +4,7 @@ import system { FakeDisk, FakeEnv, FakeLog, FakeStdin, FakeStdout }
 import unix { FakeTerminal, SignalKind }
 import ./helpers { bloc, first_versions }
 import ./sample_files { example_file, file_text, unusual_breaks, with_maintainers }
+import ./typing { keys_for_bloc }
 import ./voting { Bloc }
 
 with Env = FakeEnv.new(),
@@ -55,7 +56,7 @@ test "SIGINT, SIGQUIT and SIGHUP print the plan without what's in a form, and do
 
 test "a plan whose versions were all deleted prints just its blocs" {
   run_as_written()
-  Stdin.after(1s, "mOld\rmNew\rbMaintainers of the core\r3\rB\r\t\tddqy")
+  Stdin.after(1s, "mOld\rmNew\r" + keys_for_bloc("Maintainers of the core", "3", "B") + "\t\tddqy")
   expect main() == 0
   (_, printed) = Stdout.out.cut_last_bytes("\x1b[?1049l")  // This leaves the full screen.
   expect printed == "Blocs\n  Maintainers of the core (3 members): no preferences\n"

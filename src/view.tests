@@ -1,49 +1,19 @@
-// A Session runs the view with no terminal.
+// Presses keys, and reads the screen.
 import file_details
 import io
 import system { FakeDisk, FileTime }
-import ./helpers { SampleBloc, a, b, c, divided_samples, first_versions, model_tally, ranking_of }
-import ./helpers { written }
+import ./helpers { SampleBloc, a, b, c, divided_samples, first_versions, model_tally, written }
 import ./plan { Plan }
-import ./plan_file { PlanFile }
 import ./plan_text
 import ./sample_files { example_file, file_text, unusual_breaks, with_maintainers }
+import ./trial { Trial, after, opened, started_with }
+import ./typing {
+  clear_field, delete, down, end_key, escape, keys_for_bloc, keys_for_board, keys_for_samples, left,
+  pasted, right, up,
+}
 import ./version { Version }
 
-const up = "\x1b[A"
-const down = "\x1b[B"
-const right = "\x1b[C"
-const left = "\x1b[D"
-const delete = "\x1b[3~"
-const escape = "\x1b"
-const clear_field = "\x15"
-
 with Fs, Disk, FileInfo, FileControl = FakeDisk.new()
-
-type Trial { app: App, session: ui.Session, screen: Text = "" }
-
-fn Trial.render(edit self) {
-  frame = @session.render((edit provider) => with ui.View = edit provider { show(edit @app) })
-  @screen = frame.text()
-}
-
-fn Trial.outline(self) -> Text { written(@app.plan.outline) }
-
-// Returns the words that show in the report's panel, however they're wrapped.
-fn Trial.report_words(self) -> Text {
-  (_, some(below_title)) = @screen.cut_text("╭ Report") else panic("the report isn't showing")
-  rows = below_title.lines().filter(row => row.starts_with("│")).join(" ")
-  rows.replace("│", " ").replace("┃", " ").words().list().join(" ")
-}
-
-// All the keys arrive at once, so `uses_alt: false` stands for the pause that a person leaves after
-// Esc. main.tests presses Alt.
-fn after(keys: Str, size: (Int, Int) = (80, 24)) -> Trial {
-  var trial = Trial { app: App.new(), session: ui.Session.new(size) }
-  trial.session.send_keys(keys, uses_alt: false)
-  trial.render()
-  trial
-}
 
 test "an empty screen says how to begin, and keys that need a version do nothing" {
   trial = after("aed[]{left}{right}\r")
@@ -68,16 +38,15 @@ test "a version is renamed" {
   expect after("mOld\r\r{clear_field}New\r").screen.contains("A New")
 }
 
-fn pasted(text: Str) -> Text { "\x1b[200~{text}\x1b[201~" }
-
 test "a tab or a direction mark that's pasted doesn't spoil the printed report" {
-  trial = after("m{pasted("1.\tPay maintainers")}\rb{pasted("\u{200e}Staff")}\r3\r\r")
+  trial = after("m{pasted("1.\tPay maintainers")}\r" + keys_for_bloc(pasted("\u{200e}Staff"), "3"))
   text = report.printed(trial.app.plan)
   expect text.contains("A (1. Pay maintainers) wins") and text.contains("  Staff (3 members)")
 }
 
 test "a size and a ranking are read as they look, whatever is pasted with them" {
-  trial = after("xbStaff\r{pasted("\u{202a}3\u{202c}")}\r{pasted("\u{200e}B\u{a0}>\tA")}\r")
+  (members, ranking) = (pasted("\u{202a}3\u{202c}"), pasted("\u{200e}B\u{a0}>\tA"))
+  trial = after("x" + keys_for_bloc("Staff", members, ranking))
   expect trial.screen.contains("Staff        3  B > A > rest")
 }
 
@@ -96,12 +65,10 @@ test "whatever is pasted as a title or a name is printed as it's kept" (pieces: 
     text.push_char(char else hidden_chars[Int(choice) % hidden_chars.size])
   }
 
-  var trial = after("")
   is_title = each(true, false)
-  trial.session.send_keys(if is_title { "m" } else { "b" })
-  trial.session.send_event(:paste(text))
-  trial.session.send_keys(if is_title { "\r" } else { "\r3\r\r" })
-  trial.render()
+  var trial = after(if is_title { "m" } else { "b" })
+  trial.paste(text)
+  trial.press(if is_title { "\r" } else { "\r3\r\r" })
   plan = trial.app.plan
   if visible(text).is_empty() {
     expect plan == Plan.new()
@@ -155,7 +122,7 @@ test "any line shows its letter, its title's start and its depth" (steps: [(Leve
     }
   }
 
-  var trial = Trial { app: App.new(plan), session: ui.Session.new((80, 24)) }
+  var trial = Trial.new(App.new(plan))
   for row, line in plan.outline.lines {
     // Five deep, the full indentation leaves room for just seven wide characters (see NOTES.md).
     text = "{line.version} {if line.depth == 5 { start.first_bytes(21) } else { start }}"
@@ -206,7 +173,7 @@ test "a form's heading names the selected version" {
 }
 
 test "a bloc outlasts the versions that it ranked, and its long name is cut short in the list" {
-  var trial = after("mOld\rmNew\rbMaintainers of the core\r3\rB\r\t\td")
+  var trial = after("mOld\rmNew\r" + keys_for_bloc("Maintainers of the core", "3", "B") + "\t\td")
   expect trial.screen.contains("Maintainers o…  3  no preferences")
   expect trial.screen.contains("A (Old) wins unopposed.")
   trial.press("d")
@@ -215,33 +182,36 @@ test "a bloc outlasts the versions that it ranked, and its long name is cut shor
 
 test "the example never replaces the chair's own work" {
   expect after("mOld\rx").outline() == "A"
-  expect after("bStaff\r3\r\rx").app.plan.blocs.map(bloc => bloc.members) == [3]
+  expect after(keys_for_bloc("Staff", "3") + "x").app.plan.blocs.map(bloc => bloc.members) == [3]
 }
 
 test "a bloc is entered, and its votes count" {
-  trial = after("mOld\rmNew\rbStaff\r3\rb a\r")
+  trial = after("mOld\rmNew\r" + keys_for_bloc("Staff", "3", "b a"))
   expect trial.screen.contains("Staff  3  B > A") and trial.screen.contains("B (New) wins.")
   expect trial.session.focused_name() == "blocs"
 }
 
 test "a size and a ranking can be typed as the report prints them" {
-  expect after("xbStaff\r1,200\rc > rest\r").screen.contains("Staff        1200  C > rest")
-  expect after("bAll\r9,223,372,036,854,775,807\r\r").app.plan.blocs[0].members == Int.max_value()
-  expect after("xbStaff\r3\rno preferences\r").app.plan == after("xbStaff\r3\r\r").app.plan
+  trial = after("x" + keys_for_bloc("Staff", "1,200", "c > rest"))
+  expect trial.screen.contains("Staff        1200  C > rest")
+  largest = after(keys_for_bloc("All", "9,223,372,036,854,775,807"))
+  expect largest.app.plan.blocs[0].members == Int.max_value()
+  indifferent = after("x" + keys_for_bloc("Staff", "3", "no preferences"))
+  expect indifferent.app.plan == after("x" + keys_for_bloc("Staff", "3")).app.plan
 }
 
 test "a mistake in a bloc is explained, and the focus goes to its field" {
   (keys, message, name) = each(
-    ("\r3\rA\r", "Type a name", "Name"),
-    ("Staff\r\rA\r", "whole number", "Members"),
-    ("Staff\r0\rA\r", "whole number", "Members"),
-    ("Staff\r-2\rA\r", "whole number", "Members"),
-    ("Staff\r1,20\rA\r", "whole number", "Members"),
-    ("Staff\r,200\rA\r", "whole number", "Members"),
-    ("Staff\r9223372036854775808\rA\r", "whole number", "Members"),
-    ("Staff\r3\rA > F\r", "There's no version F.", "Ranking"),
+    (keys_for_bloc("", "3", "A"), "Type a name", "Name"),
+    (keys_for_bloc("Staff", "", "A"), "whole number", "Members"),
+    (keys_for_bloc("Staff", "0", "A"), "whole number", "Members"),
+    (keys_for_bloc("Staff", "-2", "A"), "whole number", "Members"),
+    (keys_for_bloc("Staff", "1,20", "A"), "whole number", "Members"),
+    (keys_for_bloc("Staff", ",200", "A"), "whole number", "Members"),
+    (keys_for_bloc("Staff", "9223372036854775808", "A"), "whole number", "Members"),
+    (keys_for_bloc("Staff", "3", "A > F"), "There's no version F.", "Ranking"),
   )
-  trial = after("xb{keys}")
+  trial = after("x{keys}")
   expect trial.screen.contains(message) and trial.session.focused_name() == name
   expect trial.app.plan.blocs.size == 4
 }
@@ -261,7 +231,7 @@ test "Space, + and - change who takes part" {
 
 test "a bloc's size stays in range" {
   expect after("x\t-----").screen.contains("A bloc needs a member.")
-  expect after("bAll\r9223372036854775807\r\r+").screen.contains("whole number")
+  expect after(keys_for_bloc("All", "9223372036854775807") + "+").screen.contains("whole number")
 }
 
 test "blocs can be deleted until none is left" {
@@ -305,7 +275,7 @@ test "the keys of the focused panel are listed, and fit in 80 columns" {
 }
 
 test "the report scrolls to its end" {
-  expect after("x\t\t\x1b[F")
+  expect after("x\t\t{end_key}")
     .report_words()
     .ends_with(
       "Circular majorities "
@@ -317,15 +287,14 @@ test "the report scrolls to its end" {
 }
 
 test "the screen's list of circles ends with the number that are left out" {
-  blocs = ["2\rd a b f c e", "4\rf a e c b d", "3\rc f a e d b", "6\re b c d f a"]
-  keys = "mText\r".repeat(6) + blocs.map(fields => "bBloc\r{fields}\r").join("")
-  expect after("{keys}\t\x1b[F")
+  blocs = [(2, "d a b f c e"), (4, "f a e c b d"), (3, "c f a e d b"), (6, "e b c d f a")]
+  expect after("{keys_for_board(6, blocs)}\t\t{end_key}")
     .report_words()
     .ends_with("and F beats A by 13 to 2. There are 3 more circles of three.")
 }
 
 test "the screen says who could win, and who would beat the winner by how much" {
-  shown = after("x", (each(36, 80, 200), 24)).report_words()
+  shown = Trial.new(App.new(), "x", (each(36, 80, 200), 24)).report_words()
   expect shown.starts_with(
     "Result E (Security work only) wins. "
       + "The order of voting decides the result: A, B, C, D or E could win. "
@@ -336,7 +305,7 @@ test "the screen says who could win, and who would beat the winner by how much" 
 }
 
 test "the warnings leave the screen when the board agrees, and come back with undo" {
-  agreed = "xbAll\r99\rc\r"
+  agreed = "x" + keys_for_bloc("All", "99", "c")
   shown = after(agreed).report_words()
   expect shown.contains("The order of voting doesn't matter: C beats every rival.")
   expect not shown.contains("would beat") and not shown.contains("could win")
@@ -375,13 +344,9 @@ fn model_list(versions: [Version]) -> Text {
   if letters.is_empty() { last } else { "{letters.join(", ")} or {last}" }
 }
 
-fn keys_for(sample: SampleBloc) -> Text {
-  "bBloc\r{sample.members}\r{ranking_of(sample.places)}\r{if sample.is_absent { " " } else { "" }}"
-}
-
 test "for any board that's typed in, the screen warns as a model does" (typed: [SampleBloc; 3]) {
   samples = typed + if each(false, true) { divided_samples } else { [] }
-  shown = after("mx\rmx\rax\rmx\rax\r" + samples.map(keys_for).join("")).report_words()
+  shown = after(keys_for_samples(samples)).report_words()
   winner = first_versions(5).first_where(version => shown.contains("{version} (x) wins."))
     else panic("the screen shows no winner")
 
@@ -406,22 +371,14 @@ test "for any board that's typed in, the screen warns as a model does" (typed: [
   expect shown.contains("were standing, {model_list(others)} could win too.") != others.is_empty()
 }
 
-// Returns the keys that enter some motions and blocs, and then select A.
-fn board(motions: Size, blocs: [(Int, Str)]) -> Text {
-  bloc_keys = blocs.map(((members, ranking)) => "bBloc\r{members}\r{ranking}\r").join("")
-  "mx\r".repeat(motions)
-    + bloc_keys
-    + (if blocs.is_empty() { "" } else { "\t\t" })
-    + up.repeat(motions)
-}
-
-const tied_pair = board(2, [(3, "A > B"), (3, "B > A")])
-const only_b_beats_a = board(3, [(3, "B > A > C"), (3, "C > B > A")])
-const c_ties_with_a = board(3, [(3, "C > B > A"), (2, "A > C > B"), (1, "B > A > C")])
-const both_beat_a = board(3, [(3, "B > C > A"), (3, "C > B > A")])
+const tied_pair = keys_for_board(2, [(3, "A > B"), (3, "B > A")])
+const only_b_beats_a = keys_for_board(3, [(3, "B > A > C"), (3, "C > B > A")])
+const c_ties_with_a = keys_for_board(3, [(3, "C > B > A"), (2, "A > C > B"), (1, "B > A > C")])
+const both_beat_a = keys_for_board(3, [(3, "B > C > A"), (3, "C > B > A")])
 
 test "a ranking that mixes a comma with > stays in the form until she says which she means" {
-  var trial = after(board(3, [(3, "C > B > A"), (2, "B > C > A")]) + "bBloc\r2\rA > B, C\r")
+  var trial = after(keys_for_board(3, [(3, "C > B > A"), (2, "B > C > A")]))
+  trial.press(keys_for_bloc("Bloc", "2", "A > B, C"))
   expect trial.screen.contains("Don't mix commas with >. Write > for better than, and = for")
   expect trial.screen.contains("A > B, C") and trial.session.focused_name() == "Ranking"
   expect trial.app.plan.blocs.size == 2
@@ -454,7 +411,7 @@ test "a tie with the standing text doesn't make the order matter" {
     "If another text were standing, B could win too.",
   ])
 
-  expect after(board(3, [])).has_result([
+  expect after(keys_for_board(3, [])).has_result([
     "A (x) wins.",
     "Nobody is taking part, so every vote is a tie.",
     "The order of voting doesn't matter: A is the standing text, and no rival beats it.",
@@ -493,8 +450,7 @@ test "the list has just the versions that could win with this standing text" {
 // Selects a version with the arrow keys, and presses w.
 fn Trial.press_w_on(edit self, version: Version) {
   row = @app.plan.outline.row_of(version) else panic("{version} isn't in the outline")
-  @session.send_keys("{up.repeat(@app.plan.outline.lines.size)}{down.repeat(row)}w")
-  @render()
+  @press("{up.repeat(@app.plan.outline.lines.size)}{down.repeat(row)}w")
 }
 
 test "w elects a version that's on the list, and keeps the standing text" {
@@ -534,7 +490,7 @@ test "on the example, w goes no deeper than an amendment to an amendment" {
 
 test "for any board that's typed in, w does as a model says" (typed: [SampleBloc; 3], choice: u8) {
   samples = typed + if each(false, true) { divided_samples } else { [] }
-  var trial = after("mx\rmx\rax\rmx\rax\r{samples.map(keys_for).join("")}\t\t")
+  var trial = after(keys_for_samples(samples))
   version = first_versions(5)[Int(choice) % 5]
   trial.press_w_on(version)
   if model_could_win(samples, version) and model_could_replace_a(samples, version) {
@@ -574,30 +530,8 @@ test "the keys for saving are listed, and the whole help still fits on 24 rows" 
 
 test "q asks first if there's work to lose" {
   expect after(each("q", "xqy")).session.has_quit()
-  expect not after(each("xq", "xqny", "xq{escape}y", "bStaff\r3\r\rq")).session.has_quit()
-}
-
-fn Trial.press(edit self, keys: Str) {
-  @session.send_keys(keys, uses_alt: false)
-  @render()
-}
-
-fn Trial.shows_unsaved(self) -> Bool { @screen.contains("unsaved") }
-
-// Opens plan.txt, which holds this text, and presses the keys.
-fn opened(text: Str, keys: Str) -> Trial {
-  Fs.write_file("plan.txt", text)
-  (plan, file) = plan_file.open("plan.txt")
-  var trial = Trial { app: App.new(plan, file), session: ui.Session.new((80, 24)) }
-  trial.press(keys)
-  trial
-}
-
-// Starts with the name of a file that doesn't exist.
-fn started_with(path: Path, keys: Str) -> Trial {
-  var trial = Trial { app: App.new(file: PlanFile.unmade(path)), session: ui.Session.new((80, 24)) }
-  trial.press(keys)
-  trial
+  keys = each("xq", "xqny", "xq{escape}y", keys_for_bloc("Staff", "3") + "q")
+  expect not after(keys).session.has_quit()
 }
 
 test "the screen shows the end of the file's name, and whether the plan is unsaved" {
@@ -614,7 +548,7 @@ test "a plan is unsaved just while it differs from the one that was opened" {
 }
 
 test "a plan with no file is unsaved unless it's empty" {
-  expect after(each("x", "bStaff\r3\r\r")).shows_unsaved()
+  expect after(each("x", keys_for_bloc("Staff", "3"))).shows_unsaved()
   expect not after(each("", "xu", "mOld\rd")).shows_unsaved()
 }
 
@@ -640,8 +574,10 @@ test "the first save makes the file, from any panel" {
 
 test "a plan with no file asks for a name, and odd titles and names open as they were" {
   trial = after(
-    "mFund (capped): \"all\" #1)\rmGone\rm資金\rbStaff (2 members): B\r1,200\rc > rest\r"
-      + "bResult\r1\r\r \t\t{up}dsodd.txt\r"
+    "mFund (capped): \"all\" #1)\rmGone\rm資金\r"
+      + keys_for_bloc("Staff (2 members): B", "1,200", "c > rest")
+      + keys_for_bloc("Result", "1")
+      + " \t\t{up}dsodd.txt\r"
   )
   text = """
     Outline
@@ -664,7 +600,7 @@ test "a plan with no file asks for a name, and odd titles and names open as they
 
 test "an unusual line break that's pasted becomes a space, so the plan saves and opens" {
   text = pasted("Fund{each(unusual_breaks)}audits")
-  _ = started_with("plan.txt", "m{text}\rb{text}\r2\ra\rs")
+  _ = started_with("plan.txt", "m{text}\r" + keys_for_bloc(text, "2", "a") + "s")
   saved = "Outline\n  A (Fund audits)\n\nBlocs\n  Fund audits (2 members): A\n"
   expect file_text("plan.txt") == saved and opened(saved, "").screen.contains("A Fund audits")
 }
@@ -840,7 +776,7 @@ test "the question speaks of Result just when it's in her own file, and of any c
 }
 
 test "a motion or a bloc that's called Result isn't a heading" {
-  var trial = started_with("plan.txt", "mResult\rbResult\r1\ra\rs")
+  var trial = started_with("plan.txt", "mResult\r" + keys_for_bloc("Result", "1", "a") + "s")
   for members in 2..=3 {
     trial.press("+s")
     expect file_text("plan.txt")
@@ -910,8 +846,8 @@ test "whatever is pressed, the plan stays whole and can be undone" (choices: Lis
   keys = [
     "mNew\r",
     "aNew\r",
-    "bSome\r2\rb a=c\r",
-    "bFew\r1\ra\r",
+    keys_for_bloc("Some", "2", "b a=c"),
+    keys_for_bloc("Few", "1", "a"),
     "e",
     "\r",
     escape,
@@ -936,19 +872,18 @@ test "whatever is pressed, the plan stays whole and can be undone" (choices: Lis
   ]
   var trial = after(each("", "x"))
   for choice in choices.first_items(40) {
-    trial.session.send_keys(keys[Int(choice) % keys.size], uses_alt: false)
-    trial.render()
+    trial.press(keys[Int(choice) % keys.size])
     plan = trial.app.plan
     expect plan.blocs.all(
       bloc => bloc.ranking.places.keys().all(version => plan.outline.row_of(version) is not none)
     )
   }
 
-  trial.session.send_keys(escape + "u".repeat(100), uses_alt: false)
-  trial.render()
+  trial.press(escape + "u".repeat(100))
   expect trial.app.plan == Plan.new()
 }
 
 test "a screen of any size can be drawn" (columns: u8, rows: u8) {
-  _ = after(each("", "x", "xa", "xb", "x?", "xq", "xs", "xsa\rSa\r"), (Int(columns), Int(rows)))
+  keys = each("", "x", "xa", "xb", "x?", "xq", "xs", "xsa\rSa\r")
+  _ = Trial.new(App.new(), keys, (Int(columns), Int(rows)))
 }
