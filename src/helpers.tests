@@ -2,7 +2,7 @@
 import ./outline { Move, Outline }
 import ./ranking { Ranking }
 import ./version { Version }
-import ./voting { Bloc, Members, Tally }
+import ./voting { Bloc, Members }
 
 pub const a = Version { number: 0 }
 pub const b = Version { number: 1 }
@@ -70,22 +70,6 @@ pub const divided_samples: List<SampleBloc> = [
   SampleBloc { members: 3, places: [2, 0, 1, none, none], is_absent: false },
   SampleBloc { members: 2, places: [1, 2, 0, none, none], is_absent: false },
 ]
-
-// A slow model of a vote, in which each member votes alone.
-pub fn model_tally(samples: [SampleBloc], proposed: Version, standing: Version) -> Tally {
-  var tally = Tally {}
-  for sample in samples.filter(sample => not sample.is_absent) {
-    new_place = sample.places[proposed.number] else 99
-    old_place = sample.places[standing.number] else 99
-    for _ in 0..sample.members {
-      if new_place < old_place { tally.in_favor += 1 }
-      if new_place > old_place { tally.against += 1 }
-      if new_place == old_place { tally.abstaining += 1 }
-    }
-  }
-
-  tally
-}
 
 // Returns some outline of the five versions from A to E.
 pub fn outline_after(moves: [(u8, Move)]) -> Outline {

@@ -1,5 +1,6 @@
 import ./helpers { SampleBloc, a, b, bloc, blocs_of, c, divided_board, first_versions }
-import ./helpers { model_tally, outline_after, outline_of }
+import ./helpers { outline_after, outline_of }
+import ./models { model_tally }
 import ./outline { Move }
 
 fn played(text: Str, blocs: [Bloc]) -> Meeting {

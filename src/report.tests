@@ -1,6 +1,6 @@
 import random
-import ./helpers { SampleBloc, bloc, blocs_of, divided_board, first_versions }
-import ./helpers { divided_samples, model_tally }
+import ./helpers { SampleBloc, bloc, blocs_of, divided_board, divided_samples, first_versions }
+import ./models { model_tally }
 import ./outline { Move }
 import ./plan_text
 import ./ranking { Ranking }
