@@ -62,7 +62,7 @@ test "a plan whose versions were all deleted prints just its blocs" {
   expect printed == "Blocs\n  Maintainers of the core (3 members): no preferences\n"
 }
 
-test "it says so if there's no terminal" {
+test "with no terminal, the program says so and fails" {
   Terminal.attached = false
   expect main() == 1 and Log.lines.any(line => line.contains("can't use the terminal"))
 }
@@ -137,7 +137,7 @@ test "a missing file is an error for --report" {
   expect Log.lines == ["amendments: plan.txt: no such file or folder"]
 }
 
-test "otherwise a missing file is an empty plan, and quitting doesn't make it" {
+test "a missing file opens on the screen as an empty plan, and quitting doesn't make it" {
   run_as_written()
   Env.arguments = ["plan.txt"]
   Stdin.after(1s, "xqy")
@@ -173,7 +173,7 @@ test "a file with a bad line is refused before any screen opens" {
   expect Log.lines is [only] and only.starts_with("amendments: plan.txt: line {number}: ")
 }
 
-test "so is a file with an unusual line break within a line" {
+test "a file with an unusual line break within a line is refused before any screen opens" {
   run_as_written()
   (before, replaced, number) = each(("= E > A", "\n", 9), ("policy)", "\n", 2), ("Pay", " ", 3))
   Fs.write_file("plan.txt", example_file.replace(before + replaced, before + each(unusual_breaks)))

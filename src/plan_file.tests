@@ -29,7 +29,7 @@ test "the plan's own file is replaced without asking, under any of its names" {
   expect file_text("plan.txt") == with_maintainers(6)
 }
 
-test "any other file is kept until she agrees, even if it holds the same plan" {
+test "a file that isn't the plan's own is kept until the chair agrees, whatever it holds" {
   own = if each(true, false) { opened_example() } else { none }
   other = each("", "Minutes", example_file)
   io.save("other.txt", other)
@@ -39,7 +39,7 @@ test "any other file is kept until she agrees, even if it holds the same plan" {
   expect file_text("other.txt") == with_maintainers(6)
 }
 
-test "so is her own, if another program has changed or made it" {
+test "a save asks before it replaces the plan's own file, if another program changed or made it" {
   file = if each(true, false) { opened_example() } else { PlanFile.unmade("plan.txt") }
   theirs = each("", example_file + "\n", example_file.replace("Users", "Peers"))
   io.save("plan.txt", theirs)
@@ -62,7 +62,7 @@ test "a save over a file that can't be read fails, after any question that it wo
   expect save("plan.txt", with_maintainers(6), file, true) is :failed(:denied)
 }
 
-test "her own file is made again if it was removed" {
+test "the plan's own file is made again if it was removed" {
   file = opened_example()
   io.remove("plan.txt")
   expect save("plan.txt", with_maintainers(6), file, false) is :saved(_)
@@ -109,7 +109,7 @@ fn prompt_save(path: Path, text: Str, own: PlanFile?, may_replace: Bool) -> Save
   outcome
 }
 
-test "whichever call fails, a save ends promptly, and she can save elsewhere" {
+test "whichever call fails, a save ends promptly, and the chair can save elsewhere" {
   file = opened_example()
   call = each(0..80)
   Fs.failing_calls = [call]
@@ -164,7 +164,7 @@ test "a save that gives up doesn't undo another copy's save of the same plan" {
   expect file_text("plan.txt") == with_maintainers(6)
 }
 
-test "if a report is put in the file while a save waits for its turn, she's warned of that" {
+test "if a report is put in the file while a save waits for its turn, the chair is warned of it" {
   run_as_written()
   file = opened_example()
   theirs = example_file + "Result\nNotes"

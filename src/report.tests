@@ -238,14 +238,14 @@ test "Z comes before AA, whatever the outline's order" {
   ]
 }
 
-test "I'm still told of a circle when ties leave no circle of three" {
+test "the report still gives a circle when ties leave no circle of three" {
   plan = plan_of(4, ["A B C D", "B C D A", "C D A B", "D A B C"].map(ranking => bloc(1, ranking)))
   expect printed(plan).contains("Some majorities are circular, as listed below.")
   expect circle_lines(plan)
     == ["A beats B by 3 to 1, B beats C by 3 to 1, C beats D by 3 to 1 and D beats A by 3 to 1."]
 }
 
-// A slow model of the list, from the ticket's words. It tries every three letters.
+// A slow model of the list, as README.md describes it. It tries every three letters.
 fn model_circle_lines(versions: [Version], blocs: [Bloc]) -> List<Text> {
   var circles = List<(i128, Text)>()
   for at, first in versions {

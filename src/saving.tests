@@ -133,7 +133,7 @@ test "after S the new name is the plan's file, and the old one is like any other
   expect trial.screen.contains("Report on draft.txt") and file_text("plan.txt") == example_file
 }
 
-test "a blank name is refused, and Esc cancels a save" {
+test "a blank file name is refused, and Esc cancels a save" {
   expect after("xs \r").screen.contains("Type a name first.")
   expect after("xsplan.txt{escape}").shows_unsaved() and Fs.files.is_empty()
 }
@@ -148,7 +148,7 @@ test "a save that fails says why, and the plan keeps its file and stays unsaved"
   expect file_text("plan.txt") == example_file and Fs.files.size == 1
 }
 
-test "if another copy has the file, a save on the way out says that it's busy, and she goes on" {
+test "if another copy has the file, a save on the way out says that it's busy, and doesn't quit" {
   var trial = opened(example_file, "\t-")
   folder = io.Folder.open_to_edit(".")
   :ok(_turn) = Disk.draft_in_turn(folder.handle, "plan.txt", :writable, none) else panic("no turn")
@@ -159,7 +159,7 @@ test "if another copy has the file, a save on the way out says that it's busy, a
   expect file_text("other.txt") == with_maintainers(4) and file_text("plan.txt") == example_file
 }
 
-test "the end of a long name shows when she's asked, and when it's saved" {
+test "the end of a long file name shows when a save asks, and when it's done" {
   name = "{"minutes".repeat(20)}.txt"
   Fs.write_file(name, "")
   expect after("xs{name}\r").screen.contains("minutes.txt?")
@@ -173,7 +173,7 @@ test "q and then s saves and quits, and y quits without saving" {
   expect after("xqsplan.txt\ry").session.has_quit() and file_text("plan.txt") == example_file
 }
 
-test "if that save fails or is cancelled it doesn't quit, nor does the next one" {
+test "a save on the way out that fails or is cancelled doesn't quit, and nor does the next save" {
   Fs.write_file("taken.txt", "Minutes")
   var trial = after("xqs{each(escape, "taken.txt\r{escape}", "nowhere/plan.txt\r")}")
   expect not trial.session.has_quit() and trial.screen.contains("Report (unsaved)")
@@ -228,7 +228,7 @@ test "s asks before it cuts an opened report down to its plan, and then it asks 
   expect file_text("plan.txt") == with_maintainers(6) and trial.app.dialog is none
 }
 
-test "so do S and a save on the way out, and a new name leaves the report alone" {
+test "S and a save on the way out ask before they cut an opened report, and a new name keeps it" {
   var trial = opened(annotated_report, "\t+")
   for keys in ["qs", "Splan.txt\r", "S./plan.txt\r"] {
     trial.press(keys)
@@ -243,7 +243,7 @@ test "so do S and a save on the way out, and a new name leaves the report alone"
   expect file_text("plan.txt") == with_maintainers(6)
 }
 
-test "the question speaks of Result just when it's in her own file, and of any change there" {
+test "a save's warning speaks of Result just when it's in the plan's file, and of any change there" {
   theirs = annotated_report.replace("Users", "Donors")
   (first, then, keys, warning) = each(
     (annotated_report, annotated_report, "s", "on will be lost. Press y"),

@@ -97,7 +97,7 @@ test "the report follows when the chair changes the standing text" {
   ])
 }
 
-test "the list has just the versions that could win with this standing text" {
+test "the report lists just the versions that could win with this standing text" {
   expect after(only_b_beats_a).has_result([
     "B (x) wins.",
     "The order of voting decides the result: A or B could win.",
