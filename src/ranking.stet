@@ -48,6 +48,23 @@ pub Ranking is Shown {
   }
 }
 
+// Returns the ranking as a file or the list of blocs has it, with words for what it leaves out.
+pub fn Ranking.in_full(self, version_count: Size) -> Text {
+  if @places.is_empty() { return "no preferences" }
+  if @places.size < version_count { "{self} > rest" } else { "{self}" }
+}
+
+// Drops the words that `in_full` adds, since versions that are left out come last anyway.
+fn letters_and_signs(words: [Str]) -> [Str] {
+  match words {
+    ["NO", "PREFERENCES"] => []
+    [.., "=", "REST"] => words  // Nothing can tie with the rest, so this is left to be refused.
+    [_, .., ">", "REST"] => words[..words.size - 2]
+    [_, .., "REST"] => words[..words.size - 1]
+    else => words
+  }
+}
+
 pub type RankingError = unknown(Text) | repeated(Version) | stray_sign | mixed_commas
 
 pub RankingError is Shown {
@@ -62,7 +79,7 @@ pub RankingError is Shown {
 }
 
 // Reads letters in either case, best first. A space can stand for >, and so can a comma if there's
-// no >. It also takes the report's "no preferences" and closing "> rest".
+// no >. It also takes what `in_full` writes.
 pub fn Ranking.parse(text: Str, versions: [Version]) -> Ranking {
   claim if succeeds { is_among(result, versions) }
 
@@ -71,27 +88,21 @@ pub fn Ranking.parse(text: Str, versions: [Version]) -> Ranking {
 
   by_letter = Map.of(versions, version => ("{version}", version))
   spaced = text.upper_ascii().replace(",", " ").replace(">", " > ").replace("=", " = ")
-  words = unicode.words(spaced)
-  if words is ["NO", "PREFERENCES"] { return Ranking {} }
-
-  var ranking = Ranking {}, place: Size = 0, previous = ">"
+  words = letters_and_signs(unicode.words(spaced))
+  var ranking = Ranking {}, place: Size = 0
   for at, word in words {
-    // Versions that are left out come last anyway.
-    if word == "REST" and 0 < at and at == words.size - 1 and previous != "=" { return ranking }
-
     if is_sign(word) {
-      if is_sign(previous) { fail RankingError.stray_sign }
-    } else {
-      version = by_letter.get(word) else fail RankingError.unknown(word)
-      if ranking.places.has(version) { fail RankingError.repeated(version) }
-      if previous != "=" { place += 1 }
-      ranking.places[version] = place
+      if at == 0 or at == words.size - 1 or is_sign(words[at + 1]) { fail RankingError.stray_sign }
+      continue
     }
 
-    previous = word
+    version = by_letter.get(word) else fail RankingError.unknown(word)
+    if ranking.places.has(version) { fail RankingError.repeated(version) }
+    is_tied = at > 0 and words[at - 1] == "="
+    if not is_tied { place += 1 }
+    ranking.places[version] = place
   }
 
-  if is_sign(previous) and not ranking.places.is_empty() { fail RankingError.stray_sign }
   ranking
 }
 

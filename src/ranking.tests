@@ -25,6 +25,11 @@ test "a no-break or a wide space is a space too" {
 
 test "a ranking may be empty" { expect parsed(each("", "  ")) == Ranking {} }
 
+test "a ranking in full has words for the versions that it leaves out" {
+  expect parsed("B A").in_full(2) == "B > A" and parsed("B A").in_full(3) == "B > A > rest"
+  expect parsed("").in_full(each(0, 3)) == "no preferences"
+}
+
 test "what the report prints for versions that are left out is read too" {
   expect parsed(each("B > A > rest", "b>a>REST", "b, a, Rest")) == parsed("B > A")
   expect parsed("A B C D E > rest") == parsed("A B C D E")

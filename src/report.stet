@@ -215,13 +215,8 @@ fn describe_circle(circle: Circle) -> Paragraph {
 
 fn describe_bloc(plan: Plan, bloc: Bloc) -> Text {
   absence = if bloc.is_present { "" } else { ", absent" }
-  "{bloc.name} ({bloc.members.with_noun("member", "members")}{absence}): {preferences(plan, bloc)}"
-}
-
-pub fn preferences(plan: Plan, bloc: Bloc) -> Text {
-  ranked = bloc.ranking.places.size
-  if ranked == 0 { return "no preferences" }
-  if ranked < plan.outline.lines.size { "{bloc.ranking} > rest" } else { "{bloc.ranking}" }
+  ranking = bloc.ranking.in_full(plan.outline.lines.size)
+  "{bloc.name} ({bloc.members.with_noun("member", "members")}{absence}): {ranking}"
 }
 
 fn attendance(plan: Plan) -> Text {

@@ -7,7 +7,7 @@ import ./forms
 import ./help
 import ./outline { Line }
 import ./plan_file { shown_name }
-import ./report { Tone, preferences }
+import ./report { Tone }
 import ./saving
 
 // A longer name is cut short in the list, to leave room for the ranking.
@@ -119,7 +119,7 @@ fn bloc_panel(edit app: App) {
     app.selected_bloc = ui.list("blocs", blocs.size, app.selected_bloc, row => {
       bloc = blocs[row]
       style = if bloc.is_present { Style {} } else { muted }
-      ranking = preferences(app.plan, bloc)
+      ranking = bloc.ranking.in_full(app.plan.outline.lines.size)
       ui.row(gap: 2, () => {
         ui.label(bloc.name, style: style, width: :fixed(name_width))
         ui.label("{bloc.members}", style: style, align: :right, width: :fixed(count_width))
