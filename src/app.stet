@@ -5,7 +5,8 @@ import ./orders { cannot_win, contenders }
 import ./outline { Move, has_same_versions }
 import ./plan { Plan }
 import ./plan_file { Loss, PlanFile, SaveOutcome }
-import ./report { Paragraph, report, saved_form }
+import ./plan_text { saved_form }
+import ./report { Paragraph, report }
 import ./version { Version }
 import ./voting { Bloc, Members }
 

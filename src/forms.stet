@@ -2,7 +2,7 @@
 import extra/term_ui as ui
 import ./app { App }
 import ./fields { BlocField }
-import ./report { named }
+import ./plan_text { named }
 
 pub const width = ui.Length.fixed(64)
 

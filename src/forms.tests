@@ -4,6 +4,7 @@ import ./plan { Plan }
 import ./trial { after }
 import ./typing { clear_field, down, escape, keys_for_bloc, keys_for_board, pasted }
 import ./version { Version }
+import ./report
 
 with Fs, Disk, FileInfo, FileControl = FakeDisk.new()
 

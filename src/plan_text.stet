@@ -1,18 +1,65 @@
-// Reads a plan back from the Outline and Blocs parts of a printed report.
+// The format of a plan's file, which is also the first two parts of a printed report. This module
+// both writes and reads it.
+import printf
 import unicode
 import ./fields { read_bloc, read_name }
 import ./plan { Plan }
 import ./version { Version }
+import ./voting { Bloc }
+
+const outline_heading = "Outline"
+const blocs_heading = "Blocs"
+
+// In a printed report, the findings begin here.
+pub const result_heading = "Result"
+
+const absence_mark = ", absent"
+
+// A motion or a bloc is indented by this much, and each level of amendment by as much again.
+const indent_step = 2
+
+fn indent_of(depth: Int) -> Int { indent_step * (depth + 1) }
+
+// Returns what a plan's file holds. A part with nothing in it is left out.
+pub fn saved_form(plan: Plan) -> Text {
+  var text = ""
+  if not plan.outline.lines.is_empty() { write_heading(edit text, outline_heading) }
+  for line in plan.outline.lines {
+    write_line(edit text, indent_of(line.depth), named(plan, line.version))
+  }
+
+  if not plan.blocs.is_empty() { write_heading(edit text, blocs_heading) }
+  for bloc in plan.blocs {
+    write_line(edit text, indent_step, describe_bloc(plan, bloc))
+  }
+
+  text
+}
+
+fn write_heading(edit text: Text, heading: Str) {
+  if not text.is_empty() { text.add("\n") }
+  text.add("{heading}\n")
+}
+
+// Nothing in the line can start another, or send commands to a terminal.
+pub fn write_line(edit text: Text, indent: Size, line: Str) {
+  text.add("{" ".repeat(indent)}{printf.replace_control_chars(line)}\n")
+}
+
+// `add_version` reads this back. The report and the forms name a version in the same way.
+pub fn named(plan: Plan, version: Version) -> Text { "{version} ({plan.title(version)})" }
+
+// `split_bloc` reads this back.
+fn describe_bloc(plan: Plan, bloc: Bloc) -> Text {
+  absence = if bloc.is_present { "" } else { absence_mark }
+  ranking = bloc.ranking.in_full(plan.outline.lines.size)
+  "{bloc.name} ({bloc.members.with_noun("member", "members")}{absence}): {ranking}"
+}
 
 pub data BadLine { number: Int, problem: Text }
 
 // The parts of a file, in the order that they have to come.
 type Part = start | outline | blocs
-
-// The report indents a motion or a bloc by this much, and each level of amendment by as much again.
-const indent_step = 2
-
-const result_heading = "Result"
 
 // Fails with the first line that's wrong. Nothing is read from the Result heading on.
 pub fn parse(contents: [u8]) -> Plan {
@@ -53,8 +100,8 @@ fn read_line(edit plan: Plan, part: Part, line: Str) -> Part {
   }
 
   if line.is_empty() { return part }
-  if line == "Outline" and part is :start { return :outline }
-  if line == "Blocs" and part is not :blocs { return :blocs }
+  if line == outline_heading and part is :start { return :outline }
+  if line == blocs_heading and part is not :blocs { return :blocs }
 
   (indent, entry) = unicode.split_prefix_where(line, char => char == ' ')
   match part {
@@ -99,8 +146,6 @@ fn amended_row(plan: Plan, indent: Size) -> Size? {
   }
 }
 
-fn indent_of(depth: Int) -> Int { indent_step * (depth + 1) }
-
 fn add_bloc(edit plan: Plan, indent: Size, entry: Str) {
   written = split_bloc(entry) else fail Mistake {
     problem: "Expected a bloc, as in Name (3 members): B > A, or the heading Result.",
@@ -129,7 +174,7 @@ fn split_bloc(entry: Str) -> WrittenBloc? {
   (before, ranking) = entry.cut_last_text("):")
   (name, bracketed) = before.cut_last_text(" (")
   attendance = try bracketed
-  size = attendance.trim_suffix(", absent")
+  size = attendance.trim_suffix(absence_mark)
   WrittenBloc {
     name,
     members: try (size.strip_suffix(" members") else size.strip_suffix(" member")),

@@ -1,8 +1,13 @@
 import ./helpers { Places, b, d, ranking_of, written }
 import ./outline { Move }
-import ./report { printed, saved_form }
+import ./report { printed }
 import ./sample_files { example_file, unusual_breaks }
 import ./voting { Bloc, Members }
+
+test "a plan is saved as the first two parts of its report" {
+  expect saved_form(Plan.example()) == example_file and saved_form(Plan.new()) == ""
+  expect printed(Plan.example()).starts_with("{example_file}\nResult\n")
+}
 
 test "the example opens from its file, and from its whole report" {
   expect parse(example_file) == Plan.example()

@@ -1,11 +1,11 @@
 // Puts the findings into words, for the screen and for printing.
-import printf
 import ./circles { Circle, Circles }
 import ./findings { Findings, examine }
 import ./meeting { Vote }
 import ./plan { Plan }
+import ./plan_text { named, result_heading, saved_form, write_line }
 import ./version { Version }
-import ./voting { Bloc, members_taking_part }
+import ./voting { members_taking_part }
 
 pub type Tone = heading | plain | winner | warning | reassurance
 
@@ -40,33 +40,19 @@ pub fn report(plan: Plan) -> List<Paragraph> {
 
   found = examine(plan.outline, plan.blocs) else return []
   joined([
-    section("Result", result_paragraphs(plan, found)),
+    section(result_heading, result_paragraphs(plan, found)),
     section("Agenda, with {attendance(plan)} taking part", agenda(plan, found.meeting.votes)),
     section("Each rival against the winner", found.challenges.map(vote => challenge(plan, vote))),
     section("Circular majorities", circle_paragraphs(found.circles)),
   ])
 }
 
-// The printed report begins with what was entered, so that a reader can check it.
-pub fn printed(plan: Plan) -> Text { as_text(joined([entered(plan), report(plan)])) }
-
-// Returns what a plan's file holds, which plan_text.stet reads back.
-pub fn saved_form(plan: Plan) -> Text { as_text(entered(plan)) }
-
-fn entered(plan: Plan) -> List<Paragraph> {
-  outline = plan.outline.lines.map(line => {
-    Paragraph { text: named(plan, line.version), indent: 2 + 2 * line.depth }
-  })
-
-  blocs = plan.blocs.map(bloc => Paragraph { text: describe_bloc(plan, bloc) })
-  joined([section("Outline", outline), section("Blocs", blocs)])
-}
-
-fn as_text(paragraphs: [Paragraph]) -> Text {
-  var output = ""
-  for paragraph in paragraphs {
-    output.add("{" ".repeat(paragraph.indent)}{printf.replace_control_chars(paragraph.text)}\n")
-  }
+// The printed report begins with what was entered, so that a reader can check it, or open it.
+pub fn printed(plan: Plan) -> Text {
+  var output = saved_form(plan)
+  paragraphs = report(plan)
+  if not paragraphs.is_empty() { output.add("\n") }
+  for paragraph in paragraphs { write_line(edit output, paragraph.indent, paragraph.text) }
 
   output
 }
@@ -213,18 +199,10 @@ fn describe_circle(circle: Circle) -> Paragraph {
   Paragraph { text: "{listed(steps, "and")}." }
 }
 
-fn describe_bloc(plan: Plan, bloc: Bloc) -> Text {
-  absence = if bloc.is_present { "" } else { ", absent" }
-  ranking = bloc.ranking.in_full(plan.outline.lines.size)
-  "{bloc.name} ({bloc.members.with_noun("member", "members")}{absence}): {ranking}"
-}
-
 fn attendance(plan: Plan) -> Text {
   members = members_taking_part(plan.blocs)
   if members == 1 { "1 member" } else { "{members} members" }
 }
-
-pub fn named(plan: Plan, version: Version) -> Text { "{version} ({plan.title(version)})" }
 
 fn warning(text: Str) -> Paragraph { Paragraph { text, tone: :warning } }
 

@@ -2,10 +2,8 @@ import random
 import ./helpers { SampleBloc, bloc, blocs_of, divided_board, divided_samples, first_versions }
 import ./models { model_tally }
 import ./outline { Move }
-import ./plan_text
 import ./ranking { Ranking }
-import ./sample_files { example_file }
-import ./voting { count_votes }
+import ./voting { Bloc, count_votes }
 
 // Returns a plan of motions whose titles are "a", "b" and so on.
 fn plan_of(motions: Size, blocs: [Bloc]) -> Plan {
@@ -72,11 +70,6 @@ test "the report says if nobody is taking part" {
 test "one version is unopposed, and an empty plan prints nothing" {
   expect printed(plan_of(1, [])) == "Outline\n  A (a)\n\nResult\n  A (a) wins unopposed.\n"
   expect printed(Plan.new()) == ""
-}
-
-test "a plan is saved as the first two parts of its report" {
-  expect saved_form(Plan.example()) == example_file and saved_form(Plan.new()) == ""
-  expect printed(Plan.example()).starts_with("{example_file}\nResult\n")
 }
 
 test "amendments are indented in the printed outline" {

@@ -276,7 +276,7 @@ test "whatever opening left unread is kept, until she presses y" (choices: [u8; 
   pieces = ["Result\n", "Result \r\n", "Result\u{3000}\u{c}\n", "\n", "Blocs\n", "# ", example_file]
   text = start + choices[..each(1..=3)].map(at => pieces[Int(at) % pieces.size]).join("") + note
   plan = plan_text.parse(text) catch _ { return }
-  expect not report.saved_form(plan).contains(note)
+  expect not plan_text.saved_form(plan).contains(note)
 
   saves = ["s", "us", "qs", "Splan.txt\r", "S/here/plan.txt\r", "Sa.txt\rSplan.txt\r"]
   _ = opened(text, "mNew\r" + saves[Int(choices[3]) % saves.size])

@@ -4,6 +4,7 @@ import ./app { App }
 import ./helpers { SampleBloc, a, b, c, divided_samples, first_versions }
 import ./models { model_could_replace_a, model_could_win, model_list, model_tally }
 import ./plan { Plan }
+import ./plan_text
 import ./report
 import ./trial { Trial, after }
 import ./typing { down, keys_for_bloc, keys_for_board, keys_for_samples, up }
@@ -163,7 +164,7 @@ test "on the example, w goes no deeper than an amendment to an amendment" {
   for version in [each(first_versions(5)), each(first_versions(5))] {
     trial.press_w_on(version)
     plan = trial.app.plan
-    expect trial.screen.contains("{report.named(plan, version)} wins.")
+    expect trial.screen.contains("{plan_text.named(plan, version)} wins.")
     expect plan.outline.first_motion() == a and plan.outline.lines.all(line => line.depth <= 2)
   }
 }
