@@ -2,7 +2,7 @@
 part proofs/circles
 
 import graph { Graph }
-import ./shortlist { Shortlist, Trio }
+import ./shortlist { Shortlist, ThreePositions }
 import ./version { Version, is_in_letter_order }
 import ./voting { Bloc, Tally, beats, count_votes, is_true_count, support }
 
@@ -39,15 +39,15 @@ spec fn margin(blocs: [Bloc], winner: Version, loser: Version) -> Int {
   support(blocs, winner, loser) - support(blocs, loser, winner)
 }
 
-// Three versions, in the order that a line of the report names them.
-pub type Three = (Version, Version, Version)
+// These are in the order that a line of the report names them.
+pub type ThreeVersions = (Version, Version, Version)
 
-pub spec fn is_among(versions: [Version], three: Three) -> Bool {
+pub spec fn has_all_three(versions: [Version], three: ThreeVersions) -> Bool {
   versions.has(three.0) and versions.has(three.1) and versions.has(three.2)
 }
 
 // The majorities go round these versions, starting from the earliest letter.
-pub spec fn is_circle_of_three(blocs: [Bloc], three: Three) -> Bool {
+pub spec fn is_circle_of_three(blocs: [Bloc], three: ThreeVersions) -> Bool {
   (first, second, third) = three
   first.number < second.number
     and first.number < third.number
@@ -64,20 +64,20 @@ pub spec fn number_of_circles_of_three(blocs: [Bloc], versions: [Version]) -> In
   })
 }
 
-pub spec fn strength(blocs: [Bloc], three: Three) -> Int {
+pub spec fn strength(blocs: [Bloc], three: ThreeVersions) -> Int {
   (first, second, third) = three
   min(margin(blocs, first, second), min(margin(blocs, second, third), margin(blocs, third, first)))
 }
 
 // The stronger comes first, and equally strong ones go by their letters.
-pub spec fn comes_before(blocs: [Bloc], one: Three, other: Three) -> Bool {
+pub spec fn comes_before(blocs: [Bloc], one: ThreeVersions, other: ThreeVersions) -> Bool {
   strength(blocs, one) > strength(blocs, other)
     or strength(blocs, one) == strength(blocs, other)
       and (one.0.number, one.1.number, one.2.number)
         < (other.0.number, other.1.number, other.2.number)
 }
 
-pub spec fn three_of(circle: [Majority]) -> Three? {
+pub spec fn three_of(circle: [Majority]) -> ThreeVersions? {
   if circle.size != 3 { return none }
   (circle[0].winner, circle[1].winner, circle[2].winner)
 }
@@ -94,7 +94,7 @@ pub spec fn is_in_order(blocs: [Bloc], listed: [Circle]) -> Bool {
 }
 
 // It's listed, or else five circles are, which all come before it and are at least as strong.
-pub spec fn is_listed_or_outranked(blocs: [Bloc], listed: [Circle], three: Three) -> Bool {
+pub spec fn is_listed_or_outranked(blocs: [Bloc], listed: [Circle], three: ThreeVersions) -> Bool {
   (any circle in listed { three_of(circle) == three })
     or listed.size == 5 and every circle in listed {
       three_of(circle) is some(shown)
@@ -118,8 +118,8 @@ pub fn find_circles(versions: [Version], blocs: [Bloc]) -> Circles {
   claim result.listed.size <= 5 and is_in_order(blocs, result.listed)
 
   // No circle of three that's left out is stronger than one that's listed.
-  claim every three: Three {
-    if is_among(versions, three) and is_circle_of_three(blocs, three) {
+  claim every three: ThreeVersions {
+    if has_all_three(versions, three) and is_circle_of_three(blocs, three) {
       is_listed_or_outranked(blocs, result.listed, three)
     }
   }
@@ -136,8 +136,8 @@ pub fn find_circles(versions: [Version], blocs: [Bloc]) -> Circles {
 
   margins = circular_margins(versions, blocs)
   strongest = circles_of_three(margins)
-  proof trios_are_circles(blocs, versions, margins)
-  proof trios_add_up(blocs, versions, margins)
+  proof positions_are_circles(blocs, versions, margins)
+  proof counts_add_up(blocs, versions, margins)
   proof ring_has_an_entry(blocs, versions, margins)
 
   // With ties, the majorities can go round though no three do, and the chair still has to be told.
@@ -146,8 +146,8 @@ pub fn find_circles(versions: [Version], blocs: [Bloc]) -> Circles {
     return Circles { listed: [circle_along(path, versions, blocs)] }
   }
 
-  listed = strongest.kept.map(trio => {
-    circle_along([trio.first, trio.second, trio.third], versions, blocs)
+  listed = strongest.kept.map(positions => {
+    circle_along([positions.first, positions.second, positions.third], versions, blocs)
   })
 
   proof listed_as_kept(blocs, versions, margins, strongest, listed)
@@ -205,40 +205,44 @@ fn circular_margins(versions: [Version], blocs: [Bloc]) -> Margins {
 
 // Meets each circle once, at its earliest letter.
 fn circles_of_three(margins: Margins) -> Shortlist {
-  claim every trio in result.kept { is_trio(margins, trio) }
-  claim every trio: Trio {
-    if is_trio(margins, trio) { result.accounts_for(trio) }
+  claim every circle in result.kept { is_circle_in(margins, circle) }
+  claim every circle: ThreePositions {
+    if is_circle_in(margins, circle) { result.accounts_for(circle) }
   }
 
-  claim result.total() == range_list(0, margins.size).sum(first => trios_from(margins, first))
+  claim result.total() == range_list(0, margins.size).sum(first => count_from(margins, first))
 
   var strongest = Shortlist.new()
   for first in 0..margins.size {
     // The circles that start from an earlier letter have all been offered, once each.
-    invariant every trio in strongest.kept { is_trio(margins, trio) and trio.first < first }
-    invariant every trio: Trio {
-      if is_trio(margins, trio) and trio.first < first { strongest.accounts_for(trio) }
+    invariant every circle in strongest.kept {
+      is_circle_in(margins, circle) and circle.first < first
     }
 
-    invariant strongest.total() == range_list(0, first).sum(one => trios_from(margins, one))
+    invariant every circle: ThreePositions {
+      if is_circle_in(margins, circle) and circle.first < first { strongest.accounts_for(circle) }
+    }
+
+    invariant strongest.total() == range_list(0, first).sum(one => count_from(margins, one))
 
     spec before = strongest.total()
     seconds = margins[first].keys()
     for at, second in seconds {
-      invariant every trio in strongest.kept {
-        is_trio(margins, trio)
-          and (trio.first < first or trio.first == first and seconds[..at].has(trio.second))
+      invariant every circle in strongest.kept {
+        is_circle_in(margins, circle)
+          and (circle.first < first or circle.first == first and seconds[..at].has(circle.second))
       }
 
-      invariant every trio: Trio {
-        if is_trio(margins, trio)
-            and (trio.first < first or trio.first == first and seconds[..at].has(trio.second)) {
-          strongest.accounts_for(trio)
+      invariant every circle: ThreePositions {
+        if is_circle_in(margins, circle)
+            and (circle.first < first
+              or circle.first == first and seconds[..at].has(circle.second)) {
+          strongest.accounts_for(circle)
         }
       }
 
       invariant strongest.total()
-        == before + seconds[..at].sum(one => trios_along(margins, first, one))
+        == before + seconds[..at].sum(one => count_along(margins, first, one))
 
       offer_circles_along(edit strongest, margins, first, second)
     }
@@ -249,50 +253,51 @@ fn circles_of_three(margins: Margins) -> Shortlist {
 
 // Offers each circle of three that begins with this majority.
 fn offer_circles_along(edit strongest: Shortlist, margins: Margins, first: Size, second: Int) {
-  proved require every trio in strongest.kept { trio.first != first or trio.second != second }
+  proved require every circle in strongest.kept { circle.first != first or circle.second != second }
 
-  claim every trio in strongest.kept {
-    (old strongest).kept.has(trio)
-      or is_trio(margins, trio) and trio.first == first and trio.second == second
+  claim every circle in strongest.kept {
+    (old strongest).kept.has(circle)
+      or is_circle_in(margins, circle) and circle.first == first and circle.second == second
   }
 
-  claim every trio: Trio {
-    if (old strongest).accounts_for(trio)
-        or is_trio(margins, trio) and trio.first == first and trio.second == second {
-      strongest.accounts_for(trio)
+  claim every circle: ThreePositions {
+    if (old strongest).accounts_for(circle)
+        or is_circle_in(margins, circle) and circle.first == first and circle.second == second {
+      strongest.accounts_for(circle)
     }
   }
 
-  claim strongest.total() == (old strongest).total() + trios_along(margins, first, second)
+  claim strongest.total() == (old strongest).total() + count_along(margins, first, second)
 
   if second < first { return }
   opening = margins[first][second]
   onward = margins[second]
   for third, middle in onward {
-    invariant every trio in strongest.kept {
-      (old strongest).kept.has(trio)
-        or is_trio(margins, trio)
-          and trio.first == first
-          and trio.second == second
-          and not _rest.has(trio.third)
+    invariant every circle in strongest.kept {
+      (old strongest).kept.has(circle)
+        or is_circle_in(margins, circle)
+          and circle.first == first
+          and circle.second == second
+          and not _rest.has(circle.third)
     }
 
-    invariant every trio: Trio {
-      if (old strongest).accounts_for(trio)
-          or is_trio(margins, trio)
-            and trio.first == first
-            and trio.second == second
-            and not _rest.has(trio.third) {
-        strongest.accounts_for(trio)
+    invariant every circle: ThreePositions {
+      if (old strongest).accounts_for(circle)
+          or is_circle_in(margins, circle)
+            and circle.first == first
+            and circle.second == second
+            and not _rest.has(circle.third) {
+        strongest.accounts_for(circle)
       }
     }
 
     invariant strongest.total() + _rest.keys().count(one => closes(margins, first, second, one))
-      == (old strongest).total() + trios_along(margins, first, second)
+      == (old strongest).total() + count_along(margins, first, second)
 
     if third < first { continue }
     closing = margins[third].get(first) else continue
-    strongest.offer(Trio { first, second, third, strength: min(opening, min(middle, closing)) })
+    weakest = min(opening, min(middle, closing))
+    strongest.offer(ThreePositions { first, second, third, strength: weakest })
   }
 }
 

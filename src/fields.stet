@@ -1,6 +1,6 @@
 // Reads a title or a bloc from the text that the chair gave for it.
 import unicode
-import ./ranking { Ranking, is_among }
+import ./ranking { Ranking, names_only }
 import ./version { Version }
 import ./voting { Bloc, Members }
 
@@ -34,7 +34,7 @@ pub fn read_name(typed: Str) -> Text? {
 
 // Fails with the first field that's wrong.
 pub fn read_bloc(name: Str, members: Str, ranking: Str, versions: [Version]) -> Bloc {
-  claim if succeeds { is_among(result.ranking, versions) }
+  claim if succeeds { names_only(result.ranking, versions) }
 
   Bloc {
     name: read_name(name)

@@ -1,7 +1,7 @@
 // Everything that the report has to say about an outline, before it's put into words.
 import ./circles { Circles, find_circles, goes_round, is_real }
 import ./meeting { Meeting, Vote, challenges, play }
-import ./orders { cannot_win, contenders, is_shut_out, no_order_elects_another }
+import ./orders { cannot_win, contenders, loses_under_every_text, no_order_elects_another }
 import ./orders { only_a_successor_wins, successors, winning_order }
 import ./outline { Outline, has_same_versions, times_listed }
 import ./version { Version }
@@ -87,7 +87,7 @@ pub fn examine(outline: Outline, blocs: [Bloc]) -> Findings? {
 
   claim if result is some(found) {
     every version in found.winners_under_other_text {
-      not is_shut_out(blocs, outline.lines, version)
+      not loses_under_every_text(blocs, outline.lines, version)
     }
   }
 
@@ -115,15 +115,16 @@ pub fn examine(outline: Outline, blocs: [Bloc]) -> Findings? {
     version == meeting.winner or against_winner.map(vote => vote.proposed).has(version)
   }
 
-  could_win = contenders(outline, meeting.winner, blocs)
-  could_stand = successors(outline, outline.lines[0].version, blocs)
+  // A contender wins under some standing text. It could win under this one if it's a successor too.
+  contending = contenders(outline, meeting.winner, blocs)
+  succeeding = successors(outline, outline.lines[0].version, blocs)
   Findings {
     meeting,
     challenges: against_winner,
     upsets: against_winner.filter(vote => vote.tally.is_carried()),
-    possible_winners: versions.filter(one => could_win.has(one) and could_stand.has(one)),
+    possible_winners: versions.filter(one => contending.has(one) and succeeding.has(one)),
     winners_under_other_text: versions.filter(
-      one => could_win.has(one) and not could_stand.has(one)
+      one => contending.has(one) and not succeeding.has(one)
     ),
     circles: find_circles(versions, blocs),
   }
@@ -202,15 +203,15 @@ pub proof fn reassurance_is_true(outline: Outline, blocs: [Bloc], rival: Version
   found = examine(outline, blocs) else return
   if found.possible_winners.size > 1 { return }
   (first, winner) = (outline.lines[0].version, found.meeting.winner)
-  (could_win, could_stand) = (contenders(outline, winner, blocs), successors(outline, first, blocs))
-  prove could_win.has(winner) and could_stand.has(winner)
+  (contending, succeeding) = (contenders(outline, winner, blocs), successors(outline, first, blocs))
+  prove contending.has(winner) and succeeding.has(winner)
   prove every line in outline.lines {
-    if could_win.has(line.version) and could_stand.has(line.version) { line.version == winner }
+    if contending.has(line.version) and succeeding.has(line.version) { line.version == winner }
   }
 
   prove any line in outline.lines { line.version == rival }
   if rival == winner or beats(blocs, winner, rival) { return }
-  prove could_win.has(rival) and not could_stand.has(rival)
+  prove contending.has(rival) and not succeeding.has(rival)
   prove not beats(blocs, rival, winner) and not beats(blocs, rival, first)
-  prove could_win.has(first)
+  prove contending.has(first)
 }

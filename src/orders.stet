@@ -12,7 +12,7 @@ import ./version { Version }
 import ./voting { Bloc, beats, count_votes }
 
 // The version is outside some group that beats all outsiders, so no outline can elect it.
-pub spec fn is_shut_out(blocs: [Bloc], lines: [Line], version: Version) -> Bool {
+pub spec fn loses_under_every_text(blocs: [Bloc], lines: [Line], version: Version) -> Bool {
   any group: Set<Version> {
     is_dominant(blocs, lines, group) and lists_any_of(lines, group) and not group.has(version)
   }
@@ -20,7 +20,12 @@ pub spec fn is_shut_out(blocs: [Bloc], lines: [Line], version: Version) -> Bool 
 
 // The version is outside some group that has `first` in it and that no outsider beats, so no
 // outline that begins with `first` can elect it.
-pub spec fn is_held_off(blocs: [Bloc], lines: [Line], first: Version, version: Version) -> Bool {
+pub spec fn loses_under_standing_text(
+  blocs: [Bloc],
+  lines: [Line],
+  first: Version,
+  version: Version,
+) -> Bool {
   any group: Set<Version> {
     is_unbeaten(blocs, lines, group) and group.has(first) and not group.has(version)
   }
@@ -28,8 +33,8 @@ pub spec fn is_held_off(blocs: [Bloc], lines: [Line], first: Version, version: V
 
 // No outline with the same first motion can elect the version, as `cannot_win_is_true` shows.
 pub spec fn cannot_win(blocs: [Bloc], lines: [Line], version: Version) -> Bool {
-  is_shut_out(blocs, lines, version)
-    or lines.size > 0 and is_held_off(blocs, lines, lines[0].version, version)
+  loses_under_every_text(blocs, lines, version)
+    or lines.size > 0 and loses_under_standing_text(blocs, lines, lines[0].version, version)
 }
 
 // Returns the versions that win under some outline with any first motion, given the winner under
@@ -76,7 +81,9 @@ pub proof fn no_order_elects_another(outline: Outline, other: Outline, blocs: [B
 pub fn successors(outline: Outline, first: Version, blocs: [Bloc]) -> Set<Version> {
   claim result.has(first) and is_unbeaten(blocs, outline.lines, result)
   claim is_search_from(blocs, outline.lines, first, result.keys())
-  claim every version in result { not is_held_off(blocs, outline.lines, first, version) }
+  claim every version in result {
+    not loses_under_standing_text(blocs, outline.lines, first, version)
+  }
 
   versions = outline.lines.map(line => line.version)
   found = graph.reachable([first], standing => {
@@ -120,7 +127,10 @@ fn succession(
 ) -> List<Version>? {
   proved require times_listed(outline.lines, first) > 0
 
-  claim if result is none { is_held_off(blocs, outline.lines, first, favorite) }
+  claim if result is none {
+    loses_under_standing_text(blocs, outline.lines, first, favorite)
+  }
+
   claim if result is some(chain) { chain.first() == first and chain.last() == favorite }
   claim if result is some(chain) { is_rising(blocs, chain) }
   claim if result is some(chain) {
@@ -160,7 +170,8 @@ pub fn winning_order(given: Outline, first: Version, favorite: Version, blocs: [
   claim if result is some(order) { order.first_motion() == first }
   claim if result is some(order) { play(order, blocs)?.winner == favorite }
   claim if result is none {
-    is_shut_out(blocs, given.lines, favorite) or is_held_off(blocs, given.lines, first, favorite)
+    loses_under_every_text(blocs, given.lines, favorite)
+      or loses_under_standing_text(blocs, given.lines, first, favorite)
   }
 
   motions = try succession(given, first, favorite, blocs)
@@ -276,13 +287,14 @@ fn all_but(outline: Outline, taken: [Version]) -> Set<Version> {
 }
 
 // A version that's shut out loses under every outline of the same versions.
-pub proof fn shut_out_never_wins(
+pub proof fn loses_under_every_text_is_true(
   outline: Outline,
   other: Outline,
   blocs: [Bloc],
   version: Version,
 ) {
-  require has_same_versions(outline, other) and is_shut_out(blocs, outline.lines, version)
+  require has_same_versions(outline, other)
+    and loses_under_every_text(blocs, outline.lines, version)
 
   claim play(other, blocs)?.winner != version
 
@@ -295,8 +307,8 @@ pub proof fn cannot_win_is_true(outline: Outline, other: Outline, blocs: [Bloc],
 
   claim play(other, blocs)?.winner != version
 
-  if is_shut_out(blocs, outline.lines, version) {
-    shut_out_never_wins(outline, other, blocs, version)
+  if loses_under_every_text(blocs, outline.lines, version) {
+    loses_under_every_text_is_true(outline, other, blocs, version)
   } else {
     unbeaten_group_stands_in(blocs, outline.lines, other.lines)
   }

@@ -169,9 +169,9 @@ fn replace_if_unchanged(expected: Snapshot, path: Path, contents: [u8]) {
 pub fn typed_path(name: Str) -> Path { system.any_path(name) }
 
 // Leaves room on a row of 80 columns for the words around a name.
-const max_name_width = 52
+const max_file_name_width = 52
 
 // Returns as much of the end of a file's name as the screen shows.
 pub fn shown_name(path: Path) -> Text {
-  unicode.truncate_start(printf.replace_control_chars(path.display()), max_name_width)
+  unicode.truncate_start(printf.replace_control_chars(path.display()), max_file_name_width)
 }

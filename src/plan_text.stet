@@ -173,12 +173,12 @@ data WrittenBloc { name: Str, members: Str, ranking: Str, is_present: Bool }
 fn split_bloc(entry: Str) -> WrittenBloc? {
   (before, ranking) = entry.cut_last_text("):")
   (name, bracketed) = before.cut_last_text(" (")
-  attendance = try bracketed
-  size = attendance.trim_suffix(absence_mark)
+  size_and_absence = try bracketed
+  size = size_and_absence.trim_suffix(absence_mark)
   WrittenBloc {
     name,
     members: try (size.strip_suffix(" members") else size.strip_suffix(" member")),
     ranking: try ranking,
-    is_present: size == attendance,
+    is_present: size == size_and_absence,
   }
 }

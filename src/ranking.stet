@@ -18,8 +18,7 @@ pub spec fn is_ranked_above(ranking: Ranking, one: Version, other: Version) -> B
     and (not ranking.places.has(other) or ranking.places[one] < ranking.places[other])
 }
 
-// It names none but these versions.
-pub spec fn is_among(ranking: Ranking, versions: [Version]) -> Bool {
+pub spec fn names_only(ranking: Ranking, versions: [Version]) -> Bool {
   every version, _ in ranking.places { versions.has(version) }
 }
 
@@ -81,7 +80,7 @@ pub RankingError is Shown {
 // Reads letters in either case, best first. A space can stand for >, and so can a comma if there's
 // no >. It also takes what `in_full` writes.
 pub fn Ranking.parse(text: Str, versions: [Version]) -> Ranking {
-  claim if succeeds { is_among(result, versions) }
+  claim if succeeds { names_only(result, versions) }
 
   // In "A > B, C", nobody can tell whether B is better than C or equal to it.
   if text.has(',') and text.has('>') { fail RankingError.mixed_commas }

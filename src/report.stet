@@ -41,7 +41,7 @@ pub fn report(plan: Plan) -> List<Paragraph> {
   found = examine(plan.outline, plan.blocs) else return []
   joined([
     section(result_heading, result_paragraphs(plan, found)),
-    section("Agenda, with {attendance(plan)} taking part", agenda(plan, found.meeting.votes)),
+    section(agenda_heading(plan), agenda(plan, found.meeting.votes)),
     section("Each rival against the winner", found.challenges.map(vote => challenge(plan, vote))),
     section("Circular majorities", circle_paragraphs(found.circles)),
   ])
@@ -199,9 +199,9 @@ fn describe_circle(circle: Circle) -> Paragraph {
   Paragraph { text: "{listed(steps, "and")}." }
 }
 
-fn attendance(plan: Plan) -> Text {
+fn agenda_heading(plan: Plan) -> Text {
   members = members_taking_part(plan.blocs)
-  if members == 1 { "1 member" } else { "{members} members" }
+  "Agenda, with {members} {if members == 1 { "member" } else { "members" }} taking part"
 }
 
 fn warning(text: Str) -> Paragraph { Paragraph { text, tone: :warning } }

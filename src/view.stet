@@ -11,7 +11,7 @@ import ./report { Tone }
 import ./saving
 
 // A longer name is cut short in the list, to leave room for the ranking.
-const max_name_width = 14
+const max_bloc_name_width = 14
 
 // A deeper line has its depth as a number, so that there's room for the start of its title.
 const max_plain_depth = 5
@@ -114,7 +114,8 @@ fn outline_keys(edit app: App) {
 fn bloc_panel(edit app: App) {
   ui.panel("Blocs", width: :fill, padding: (1, 0), () => {
     blocs = app.plan.blocs
-    name_width = min(blocs.map(bloc => tui.display_width(bloc.name)).max() else 0, max_name_width)
+    name_width =
+      min(blocs.map(bloc => tui.display_width(bloc.name)).max() else 0, max_bloc_name_width)
     count_width = blocs.map(bloc => "{bloc.members}".size).max() else 0
     app.selected_bloc = ui.list("blocs", blocs.size, app.selected_bloc, row => {
       bloc = blocs[row]

@@ -51,21 +51,21 @@ spec fn closes(margins: [Map<Int, i128>], first: Int, second: Int, third: Int) -
     and margins[third].has(first)
 }
 
-spec fn is_trio(margins: [Map<Int, i128>], trio: Trio) -> Bool {
-  (first, second, third) = (trio.first, trio.second, trio.third)
+spec fn is_circle_in(margins: [Map<Int, i128>], positions: ThreePositions) -> Bool {
+  (first, second, third) = (positions.first, positions.second, positions.third)
   closes(margins, first, second, third)
-    and trio.strength
+    and positions.strength
       == min(margins[first][second], min(margins[second][third], margins[third][first]))
 }
 
-spec fn trios_along(margins: [Map<Int, i128>], first: Int, second: Int) -> Int {
+spec fn count_along(margins: [Map<Int, i128>], first: Int, second: Int) -> Int {
   if not 0 <= second < margins.size { return 0 }
   margins[second].keys().count(third => closes(margins, first, second, third))
 }
 
-spec fn trios_from(margins: [Map<Int, i128>], first: Int) -> Int {
+spec fn count_from(margins: [Map<Int, i128>], first: Int) -> Int {
   if not 0 <= first < margins.size { return 0 }
-  margins[first].keys().sum(second => trios_along(margins, first, second))
+  margins[first].keys().sum(second => count_along(margins, first, second))
 }
 
 // A walk that never climbs, and ends where it began, never went down either.
@@ -125,26 +125,32 @@ proof fn closes_just_if_circle(
   }
 }
 
-spec fn three_at(versions: [Version], trio: Trio) -> Three? {
-  (try versions.get(trio.first), try versions.get(trio.second), try versions.get(trio.third))
+spec fn versions_at(versions: [Version], positions: ThreePositions) -> ThreeVersions? {
+  (
+    try versions.get(positions.first),
+    try versions.get(positions.second),
+    try versions.get(positions.third),
+  )
 }
 
-// The trios are just the circles of three, with their strengths.
-proof fn trios_are_circles(blocs: [Bloc], versions: [Version], margins: [Map<Int, i128>]) {
+// The circles in the margins are just the circles of three, with their strengths.
+proof fn positions_are_circles(blocs: [Bloc], versions: [Version], margins: [Map<Int, i128>]) {
   require versions.size <= 1 << 56, is_in_letter_order(versions)
   require covers_circles(blocs, versions, margins)
 
-  claim every trio: Trio {
-    if is_trio(margins, trio) {
-      three_at(versions, trio) is some(three)
+  claim every positions: ThreePositions {
+    if is_circle_in(margins, positions) {
+      versions_at(versions, positions) is some(three)
         and is_circle_of_three(blocs, three)
-        and trio.strength == strength(blocs, three)
+        and positions.strength == strength(blocs, three)
     }
   }
 
-  claim every three: Three {
-    if is_among(versions, three) and is_circle_of_three(blocs, three) {
-      any trio: Trio { is_trio(margins, trio) and three_at(versions, trio) == three }
+  claim every three: ThreeVersions {
+    if has_all_three(versions, three) and is_circle_of_three(blocs, three) {
+      any positions: ThreePositions {
+        is_circle_in(margins, positions) and versions_at(versions, positions) == three
+      }
     }
   } by {
     first = versions.find(three.0) else 0
@@ -152,8 +158,8 @@ proof fn trios_are_circles(blocs: [Bloc], versions: [Version], margins: [Map<Int
     third = versions.find(three.2) else 0
     closes_just_if_circle(blocs, versions, margins, first, second, third)
     weakest = min(margins[first][second], min(margins[second][third], margins[third][first]))
-    trio = Trio { first, second, third, strength: weakest }
-    prove is_trio(margins, trio) and three_at(versions, trio) == three
+    positions = ThreePositions { first, second, third, strength: weakest }
+    prove is_circle_in(margins, positions) and versions_at(versions, positions) == three
   }
 }
 
@@ -167,26 +173,29 @@ proof fn listed_as_kept(
 ) {
   require versions.size <= 1 << 56, is_in_letter_order(versions)
   require covers_circles(blocs, versions, margins)
-  require every trio in strongest.kept { is_trio(margins, trio) }
-  require every trio: Trio {
-    if is_trio(margins, trio) { strongest.accounts_for(trio) }
+  require every positions in strongest.kept { is_circle_in(margins, positions) }
+  require every positions: ThreePositions {
+    if is_circle_in(margins, positions) { strongest.accounts_for(positions) }
   }
 
   require listed.size == strongest.kept.size
-  require every at, trio in strongest.kept { three_of(listed[at]) == three_at(versions, trio) }
+  require every at, positions in strongest.kept {
+    three_of(listed[at]) == versions_at(versions, positions)
+  }
 
   claim every circle in listed { circle.size == 3 }
   claim is_in_order(blocs, listed)
-  claim every three: Three {
-    if is_among(versions, three) and is_circle_of_three(blocs, three) {
+  claim every three: ThreeVersions {
+    if has_all_three(versions, three) and is_circle_of_three(blocs, three) {
       is_listed_or_outranked(blocs, listed, three)
     }
   }
 
-  trios_are_circles(blocs, versions, margins)
-  prove every trio: Trio {
-    if is_trio(margins, trio) {
-      three_at(versions, trio) is some(three) and is_listed_or_outranked(blocs, listed, three)
+  positions_are_circles(blocs, versions, margins)
+  prove every positions: ThreePositions {
+    if is_circle_in(margins, positions) {
+      versions_at(versions, positions) is some(three)
+        and is_listed_or_outranked(blocs, listed, three)
     }
   }
 }
@@ -213,7 +222,7 @@ proof fn sum_at(
   sum_at(versions[..last], positions, term, term_at)
 }
 
-proof fn trios_along_add_up(
+proof fn count_along_is_true(
   blocs: [Bloc],
   versions: [Version],
   margins: [Map<Int, i128>],
@@ -224,10 +233,10 @@ proof fn trios_along_add_up(
   require covers_circles(blocs, versions, margins)
   require 0 <= first < versions.size, 0 <= second < versions.size
 
-  claim trios_along(margins, first, second) == versions.count(
+  claim count_along(margins, first, second) == versions.count(
     third => is_circle_of_three(blocs, (versions[first], versions[second], third))
   )
-  claim margins[first].has(second) or trios_along(margins, first, second) == 0
+  claim margins[first].has(second) or count_along(margins, first, second) == 0
 
   prove every third in 0..versions.size {
     closes(margins, first, second, third) == is_circle_at(blocs, versions, first, second, third)
@@ -244,7 +253,7 @@ proof fn trios_along_add_up(
   )
 }
 
-proof fn trios_from_add_up(
+proof fn count_from_is_true(
   blocs: [Bloc],
   versions: [Version],
   margins: [Map<Int, i128>],
@@ -254,15 +263,15 @@ proof fn trios_from_add_up(
   require covers_circles(blocs, versions, margins)
   require 0 <= first < versions.size
 
-  claim trios_from(margins, first) == versions.sum(
+  claim count_from(margins, first) == versions.sum(
     second => versions.count(third => is_circle_of_three(blocs, (versions[first], second, third)))
   )
 
   prove every second, version in versions {
     versions.count(third => is_circle_of_three(blocs, (versions[first], version, third)))
-      == if margins[first].has(second) { trios_along(margins, first, second) } else { 0 }
+      == if margins[first].has(second) { count_along(margins, first, second) } else { 0 }
   } by {
-    trios_along_add_up(blocs, versions, margins, first, second)
+    count_along_is_true(blocs, versions, margins, first, second)
   }
 
   earliest = versions[first]
@@ -270,22 +279,22 @@ proof fn trios_from_add_up(
     versions,
     margins[first].keys(),
     second => versions.count(third => is_circle_of_three(blocs, (earliest, second, third))),
-    second => trios_along(margins, first, second),
+    second => count_along(margins, first, second),
   )
 }
 
-proof fn trios_add_up(blocs: [Bloc], versions: [Version], margins: [Map<Int, i128>]) {
+proof fn counts_add_up(blocs: [Bloc], versions: [Version], margins: [Map<Int, i128>]) {
   require versions.size <= 1 << 56, is_in_letter_order(versions)
   require covers_circles(blocs, versions, margins)
 
-  claim range_list(0, margins.size).sum(first => trios_from(margins, first))
+  claim range_list(0, margins.size).sum(first => count_from(margins, first))
     == number_of_circles_of_three(blocs, versions)
 
   prove every first, version in versions {
-    trios_from(margins, first) == versions.sum(
+    count_from(margins, first) == versions.sum(
       second => versions.count(third => is_circle_of_three(blocs, (version, second, third)))
     )
   } by {
-    trios_from_add_up(blocs, versions, margins, first)
+    count_from_is_true(blocs, versions, margins, first)
   }
 }
