@@ -1,5 +1,6 @@
 // Everything that the report has to say about an outline, before it's put into words.
-import ./circles { Circles, find_circles, goes_round, is_real }
+import ./circle_rules { goes_round, is_real }
+import ./circles { Circles, find_circles }
 import ./meeting { Meeting, Vote, challenges, play }
 import ./orders { cannot_win, contenders, loses_under_every_text, no_order_elects_another }
 import ./orders { only_a_successor_wins, successors, winning_order }
