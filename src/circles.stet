@@ -130,32 +130,13 @@ fn circles_of_three(margins: Margins) -> Shortlist {
   var strongest = Shortlist.new()
   for first in 0..margins.size {
     // The circles that start from an earlier letter have all been offered, once each.
-    invariant every circle in strongest.kept {
-      is_circle_in(margins, circle) and circle.first < first
-    }
-
-    invariant every circle: ThreePositions {
-      if is_circle_in(margins, circle) and circle.first < first { strongest.accounts_for(circle) }
-    }
-
+    invariant has_offered_up_to(strongest, margins, first, [])
     invariant strongest.total() == range_list(0, first).sum(one => count_from(margins, one))
 
     spec before = strongest.total()
     seconds = margins[first].keys()
     for at, second in seconds {
-      invariant every circle in strongest.kept {
-        is_circle_in(margins, circle)
-          and (circle.first < first or circle.first == first and seconds[..at].has(circle.second))
-      }
-
-      invariant every circle: ThreePositions {
-        if is_circle_in(margins, circle)
-            and (circle.first < first
-              or circle.first == first and seconds[..at].has(circle.second)) {
-          strongest.accounts_for(circle)
-        }
-      }
-
+      invariant has_offered_up_to(strongest, margins, first, seconds[..at])
       invariant strongest.total()
         == before + seconds[..at].sum(one => count_along(margins, first, one))
 
@@ -171,13 +152,11 @@ fn offer_circles_along(edit strongest: Shortlist, margins: Margins, first: Size,
   proved require every circle in strongest.kept { circle.first != first or circle.second != second }
 
   claim every circle in strongest.kept {
-    (old strongest).kept.has(circle)
-      or is_circle_in(margins, circle) and circle.first == first and circle.second == second
+    (old strongest).kept.has(circle) or is_circle_along(margins, first, second, circle)
   }
 
   claim every circle: ThreePositions {
-    if (old strongest).accounts_for(circle)
-        or is_circle_in(margins, circle) and circle.first == first and circle.second == second {
+    if (old strongest).accounts_for(circle) or is_circle_along(margins, first, second, circle) {
       strongest.accounts_for(circle)
     }
   }
@@ -190,18 +169,12 @@ fn offer_circles_along(edit strongest: Shortlist, margins: Margins, first: Size,
   for third, middle in onward {
     invariant every circle in strongest.kept {
       (old strongest).kept.has(circle)
-        or is_circle_in(margins, circle)
-          and circle.first == first
-          and circle.second == second
-          and not _rest.has(circle.third)
+        or is_circle_along(margins, first, second, circle) and not _rest.has(circle.third)
     }
 
     invariant every circle: ThreePositions {
       if (old strongest).accounts_for(circle)
-          or is_circle_in(margins, circle)
-            and circle.first == first
-            and circle.second == second
-            and not _rest.has(circle.third) {
+          or is_circle_along(margins, first, second, circle) and not _rest.has(circle.third) {
         strongest.accounts_for(circle)
       }
     }

@@ -58,6 +58,37 @@ spec fn is_circle_in(margins: [Map<Int, i128>], positions: ThreePositions) -> Bo
       == min(margins[first][second], min(margins[second][third], margins[third][first]))
 }
 
+spec fn is_circle_along(
+  margins: [Map<Int, i128>],
+  first: Int,
+  second: Int,
+  circle: ThreePositions,
+) -> Bool {
+  is_circle_in(margins, circle) and circle.first == first and circle.second == second
+}
+
+// The list has been offered just the circles that the search has passed.
+spec fn has_offered_up_to(
+  strongest: Shortlist,
+  margins: [Map<Int, i128>],
+  first: Int,
+  seconds: [Int],
+) -> Bool {
+  (every circle in strongest.kept {
+    is_circle_in(margins, circle) and is_passed(circle, first, seconds)
+  })
+    and every circle: ThreePositions {
+      if is_circle_in(margins, circle) and is_passed(circle, first, seconds) {
+        strongest.accounts_for(circle)
+      }
+    }
+}
+
+// It starts before `first`, or starts there and goes on to one of `seconds`.
+spec fn is_passed(circle: ThreePositions, first: Int, seconds: [Int]) -> Bool {
+  circle.first < first or circle.first == first and seconds.has(circle.second)
+}
+
 spec fn count_along(margins: [Map<Int, i128>], first: Int, second: Int) -> Int {
   if not 0 <= second < margins.size { return 0 }
   margins[second].keys().count(third => closes(margins, first, second, third))
