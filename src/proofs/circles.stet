@@ -109,7 +109,7 @@ proof fn stays_level(heights: [Int]) {
 }
 
 proof fn ring_has_an_entry(blocs: [Bloc], versions: [Version], margins: [Map<Int, i128>]) {
-  require versions.size <= 1 << 56, covers_circles(blocs, versions, margins)
+  require covers_circles(blocs, versions, margins)
 
   claim every ring: List<Version> {
     if not ring.is_empty() and goes_round(blocs, versions, ring) {
@@ -145,8 +145,7 @@ proof fn closes_just_if_circle(
   second: Int,
   third: Int,
 ) {
-  require versions.size <= 1 << 56, is_in_letter_order(versions)
-  require covers_circles(blocs, versions, margins)
+  require is_in_letter_order(versions), covers_circles(blocs, versions, margins)
 
   claim closes(margins, first, second, third) == is_circle_at(blocs, versions, first, second, third)
 
@@ -166,8 +165,7 @@ spec fn versions_at(versions: [Version], positions: ThreePositions) -> ThreeVers
 
 // The circles in the margins are just the circles of three, with their strengths.
 proof fn positions_are_circles(blocs: [Bloc], versions: [Version], margins: [Map<Int, i128>]) {
-  require versions.size <= 1 << 56, is_in_letter_order(versions)
-  require covers_circles(blocs, versions, margins)
+  require is_in_letter_order(versions), covers_circles(blocs, versions, margins)
 
   claim every positions: ThreePositions {
     if is_circle_in(margins, positions) {
@@ -202,8 +200,7 @@ proof fn listed_as_kept(
   strongest: Shortlist,
   listed: [Circle],
 ) {
-  require versions.size <= 1 << 56, is_in_letter_order(versions)
-  require covers_circles(blocs, versions, margins)
+  require is_in_letter_order(versions), covers_circles(blocs, versions, margins)
   require every positions in strongest.kept { is_circle_in(margins, positions) }
   require every positions: ThreePositions {
     if is_circle_in(margins, positions) { strongest.accounts_for(positions) }
@@ -260,8 +257,7 @@ proof fn count_along_is_true(
   first: Int,
   second: Int,
 ) {
-  require versions.size <= 1 << 56, is_in_letter_order(versions)
-  require covers_circles(blocs, versions, margins)
+  require is_in_letter_order(versions), covers_circles(blocs, versions, margins)
   require 0 <= first < versions.size, 0 <= second < versions.size
 
   claim count_along(margins, first, second) == versions.count(
@@ -290,8 +286,7 @@ proof fn count_from_is_true(
   margins: [Map<Int, i128>],
   first: Int,
 ) {
-  require versions.size <= 1 << 56, is_in_letter_order(versions)
-  require covers_circles(blocs, versions, margins)
+  require is_in_letter_order(versions), covers_circles(blocs, versions, margins)
   require 0 <= first < versions.size
 
   claim count_from(margins, first) == versions.sum(
@@ -315,8 +310,7 @@ proof fn count_from_is_true(
 }
 
 proof fn counts_add_up(blocs: [Bloc], versions: [Version], margins: [Map<Int, i128>]) {
-  require versions.size <= 1 << 56, is_in_letter_order(versions)
-  require covers_circles(blocs, versions, margins)
+  require is_in_letter_order(versions), covers_circles(blocs, versions, margins)
 
   claim range_list(0, margins.size).sum(first => count_from(margins, first))
     == number_of_circles_of_three(blocs, versions)

@@ -101,7 +101,8 @@ proof fn weak_amendment_added(
   rival: Version,
 ) {
   require has_only_weak_amendments(blocs, lines)
-  require 0 <= amended < end <= lines.size and lines[amended].depth < 1 << 56
+  require 0 <= amended < end <= lines.size
+  require lines[amended].depth < Size.largest()  // The new line's depth has to be a Size too.
   require every row in amended + 1..end { lines[row].depth > lines[amended].depth }
   require end == lines.size or lines[end].depth <= lines[amended].depth
   require not beats(blocs, rival, lines[amended].version)
