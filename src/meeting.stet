@@ -1,4 +1,6 @@
 // Plays out an outline as a series of two-way votes.
+part proofs/meeting
+
 import ./outline { Line, Outline, times_listed }
 import ./procedure { Question, after_vote, next_put, questions, survivor }
 import ./version { Version }
@@ -8,53 +10,6 @@ import ./voting { Bloc, Tally, beats, count_votes, is_true_count }
 pub data Vote { proposed: Version, standing: Version, tally: Tally }
 
 pub data Meeting { votes: List<Vote>, winner: Version }
-
-// A proposal has to win outright, so a tie keeps the standing text.
-spec fn loser(blocs: [Bloc], vote: Vote) -> Version {
-  if beats(blocs, vote.proposed, vote.standing) { vote.standing } else { vote.proposed }
-}
-
-pub spec fn asked(votes: [Vote]) -> [Question] {
-  votes.map(vote => Question { proposed: vote.proposed, standing: vote.standing })
-}
-
-// Each pending line between the first and the last is waiting for the next, which amends it.
-spec fn is_chain(pending: [Line]) -> Bool {
-  every row in 1..pending.size - 1 { pending[row + 1].depth > pending[row].depth }
-}
-
-spec fn times_voted_out(blocs: [Bloc], votes: [Vote], version: Version) -> Int {
-  votes.count(vote => loser(blocs, vote) == version)
-}
-
-spec fn are_true_counts(blocs: [Bloc], votes: [Vote]) -> Bool {
-  every vote in votes {
-    is_true_count(blocs, vote.proposed, vote.standing, vote.tally)
-  }
-}
-
-// Each member of the group beats every listed version that's outside it.
-pub spec fn is_dominant(blocs: [Bloc], lines: [Line], group: Set<Version>) -> Bool {
-  every member in group {
-    every line in lines {
-      group.has(line.version) or beats(blocs, member, line.version)
-    }
-  }
-}
-
-pub spec fn lists_any_of(lines: [Line], group: Set<Version>) -> Bool {
-  any line in lines { group.has(line.version) }
-}
-
-pub proof fn dominates_part(blocs: [Bloc], lines: [Line], some_lines: [Line]) {
-  require every version: Version {
-    times_listed(some_lines, version) <= times_listed(lines, version)
-  }
-
-  claim every group: Set<Version> {
-    if is_dominant(blocs, lines, group) { is_dominant(blocs, some_lines, group) }
-  }
-}
 
 // Rivals are taken from the top down. The amendments to each are settled first, and whatever
 // survives them is put against the text that stands by then. Returns none for an empty outline.
@@ -166,4 +121,38 @@ pub fn challenges(versions: [Version], winner: Version, blocs: [Bloc]) -> List<V
   versions.filter(version => version != winner).map(rival => {
     Vote { proposed: rival, standing: winner, tally: count_votes(blocs, rival, winner) }
   })
+}
+
+// The rest of this file has the terms that the claims above use.
+
+// A proposal has to win outright, so a tie keeps the standing text.
+spec fn loser(blocs: [Bloc], vote: Vote) -> Version {
+  if beats(blocs, vote.proposed, vote.standing) { vote.standing } else { vote.proposed }
+}
+
+pub spec fn asked(votes: [Vote]) -> [Question] {
+  votes.map(vote => Question { proposed: vote.proposed, standing: vote.standing })
+}
+
+spec fn times_voted_out(blocs: [Bloc], votes: [Vote], version: Version) -> Int {
+  votes.count(vote => loser(blocs, vote) == version)
+}
+
+spec fn are_true_counts(blocs: [Bloc], votes: [Vote]) -> Bool {
+  every vote in votes {
+    is_true_count(blocs, vote.proposed, vote.standing, vote.tally)
+  }
+}
+
+// Each member of the group beats every listed version that's outside it.
+pub spec fn is_dominant(blocs: [Bloc], lines: [Line], group: Set<Version>) -> Bool {
+  every member in group {
+    every line in lines {
+      group.has(line.version) or beats(blocs, member, line.version)
+    }
+  }
+}
+
+pub spec fn lists_any_of(lines: [Line], group: Set<Version>) -> Bool {
+  any line in lines { group.has(line.version) }
 }

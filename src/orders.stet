@@ -11,32 +11,6 @@ import ./procedure { survivor, unbeaten_group_stands }
 import ./version { Version }
 import ./voting { Bloc, beats, count_votes }
 
-// The version is outside some group that beats all outsiders, so no outline can elect it.
-pub spec fn loses_under_every_text(blocs: [Bloc], lines: [Line], version: Version) -> Bool {
-  any group: Set<Version> {
-    is_dominant(blocs, lines, group) and lists_any_of(lines, group) and not group.has(version)
-  }
-}
-
-// The version is outside some group that has `first` in it and that no outsider beats, so no
-// outline that begins with `first` can elect it.
-pub spec fn loses_under_standing_text(
-  blocs: [Bloc],
-  lines: [Line],
-  first: Version,
-  version: Version,
-) -> Bool {
-  any group: Set<Version> {
-    is_unbeaten(blocs, lines, group) and group.has(first) and not group.has(version)
-  }
-}
-
-// No outline with the same first motion can elect the version, as `cannot_win_is_true` shows.
-pub spec fn cannot_win(blocs: [Bloc], lines: [Line], version: Version) -> Bool {
-  loses_under_every_text(blocs, lines, version)
-    or lines.size > 0 and loses_under_standing_text(blocs, lines, lines[0].version, version)
-}
-
 // Returns the versions that win under some outline with any first motion, given the winner under
 // one. They're the smallest group whose members all beat every outsider, which is known as the
 // Smith set.
@@ -63,17 +37,6 @@ pub fn contenders(outline: Outline, winner: Version, blocs: [Bloc]) -> Set<Versi
   }
 
   found
-}
-
-// However the same versions are nested and ordered, the winner is one of the contenders.
-pub proof fn no_order_elects_another(outline: Outline, other: Outline, blocs: [Bloc]) {
-  require has_same_versions(outline, other)
-
-  claim if play(outline, blocs) is some(first) and play(other, blocs) is some(second) {
-    contenders(outline, first.winner, blocs).has(second.winner)
-  }
-
-  dominates_part(blocs, outline.lines, other.lines)
 }
 
 // Returns the first motion, and each version that could take its place after some run of votes. A
@@ -105,17 +68,6 @@ pub fn successors(outline: Outline, first: Version, blocs: [Bloc]) -> Set<Versio
   }
 
   found
-}
-
-// However the same versions are nested and ordered, the winner is a successor of the first motion.
-pub proof fn only_a_successor_wins(outline: Outline, other: Outline, blocs: [Bloc]) {
-  require has_same_versions(outline, other)
-
-  claim if other.first_motion() is some(first) and play(other, blocs) is some(meeting) {
-    successors(outline, first, blocs).has(meeting.winner)
-  }
-
-  unbeaten_group_stands_in(blocs, outline.lines, other.lines)
 }
 
 // Returns versions that run from `first` to `favorite`, each of which beats the one before.
@@ -286,30 +238,30 @@ fn all_but(outline: Outline, taken: [Version]) -> Set<Version> {
   Set.of(outline.versions().filter(version => not taken.has(version)))
 }
 
-// A version that's shut out loses under every outline of the same versions.
-pub proof fn loses_under_every_text_is_true(
-  outline: Outline,
-  other: Outline,
-  blocs: [Bloc],
-  version: Version,
-) {
-  require has_same_versions(outline, other)
-    and loses_under_every_text(blocs, outline.lines, version)
+// The rest of this file has the terms that the claims above use.
 
-  claim play(other, blocs)?.winner != version
-
-  dominates_part(blocs, outline.lines, other.lines)
+// The version is outside some group that beats all outsiders, so no outline can elect it.
+pub spec fn loses_under_every_text(blocs: [Bloc], lines: [Line], version: Version) -> Bool {
+  any group: Set<Version> {
+    is_dominant(blocs, lines, group) and lists_any_of(lines, group) and not group.has(version)
+  }
 }
 
-pub proof fn cannot_win_is_true(outline: Outline, other: Outline, blocs: [Bloc], version: Version) {
-  require has_same_versions(outline, other) and other.first_motion() == outline.first_motion()
-  require cannot_win(blocs, outline.lines, version)
-
-  claim play(other, blocs)?.winner != version
-
-  if loses_under_every_text(blocs, outline.lines, version) {
-    loses_under_every_text_is_true(outline, other, blocs, version)
-  } else {
-    unbeaten_group_stands_in(blocs, outline.lines, other.lines)
+// The version is outside some group that has `first` in it and that no outsider beats, so no
+// outline that begins with `first` can elect it.
+pub spec fn loses_under_standing_text(
+  blocs: [Bloc],
+  lines: [Line],
+  first: Version,
+  version: Version,
+) -> Bool {
+  any group: Set<Version> {
+    is_unbeaten(blocs, lines, group) and group.has(first) and not group.has(version)
   }
+}
+
+// No outline with the same first motion can elect the version, as `cannot_win_is_true` shows.
+pub spec fn cannot_win(blocs: [Bloc], lines: [Line], version: Version) -> Bool {
+  loses_under_every_text(blocs, lines, version)
+    or lines.size > 0 and loses_under_standing_text(blocs, lines, lines[0].version, version)
 }

@@ -116,3 +116,53 @@ proof fn weak_amendment_added(
     lines[..end] + [Line { version: rival, depth: lines[amended].depth + 1 }] + lines[end..]
   ) == motions_of(lines)
 }
+
+// However the same versions are nested and ordered, the winner is one of the contenders.
+pub proof fn no_order_elects_another(outline: Outline, other: Outline, blocs: [Bloc]) {
+  require has_same_versions(outline, other)
+
+  claim if play(outline, blocs) is some(first) and play(other, blocs) is some(second) {
+    contenders(outline, first.winner, blocs).has(second.winner)
+  }
+
+  dominates_part(blocs, outline.lines, other.lines)
+}
+
+// However the same versions are nested and ordered, the winner is a successor of the first motion.
+pub proof fn only_a_successor_wins(outline: Outline, other: Outline, blocs: [Bloc]) {
+  require has_same_versions(outline, other)
+
+  claim if other.first_motion() is some(first) and play(other, blocs) is some(meeting) {
+    successors(outline, first, blocs).has(meeting.winner)
+  }
+
+  unbeaten_group_stands_in(blocs, outline.lines, other.lines)
+}
+
+// The term is defined by groups of versions. This shows that it means what its name says.
+pub proof fn loses_under_every_text_is_true(
+  outline: Outline,
+  other: Outline,
+  blocs: [Bloc],
+  version: Version,
+) {
+  require has_same_versions(outline, other)
+    and loses_under_every_text(blocs, outline.lines, version)
+
+  claim play(other, blocs)?.winner != version
+
+  dominates_part(blocs, outline.lines, other.lines)
+}
+
+pub proof fn cannot_win_is_true(outline: Outline, other: Outline, blocs: [Bloc], version: Version) {
+  require has_same_versions(outline, other) and other.first_motion() == outline.first_motion()
+  require cannot_win(blocs, outline.lines, version)
+
+  claim play(other, blocs)?.winner != version
+
+  if loses_under_every_text(blocs, outline.lines, version) {
+    loses_under_every_text_is_true(outline, other, blocs, version)
+  } else {
+    unbeaten_group_stands_in(blocs, outline.lines, other.lines)
+  }
+}
