@@ -25,9 +25,12 @@ spec fn has_all_of(margins: [Map<Int, i128>], ring: [Int]) -> Bool {
   }
 }
 
-// The margins are true, and each majority that's part of a circle has one.
+// The margins are true, and each majority that's part of a circle has one. A proof's lists have
+// no size limit, and the lemmas below are proved much sooner if they know that a position is a
+// Size.
 spec fn covers_circles(blocs: [Bloc], versions: [Version], margins: [Map<Int, i128>]) -> Bool {
   margins.size == versions.size
+    and versions.size <= Size.largest()
     and has_true_margins(blocs, versions, margins)
     and every ring: List<Int> {
       if goes_round_at(blocs, versions, ring) { has_all_of(margins, ring) }
