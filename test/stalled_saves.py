@@ -4,8 +4,6 @@ import contextlib
 import fcntl
 import glob
 import os
-import re
-import select
 import shutil
 import signal
 import subprocess
@@ -13,65 +11,18 @@ import sys
 import tempfile
 import time
 
-from driver import read, run, start
+from driver import Program, read, run
 
 STRACE = ["strace", "-o", "/dev/null"]
 START = os.getcwd()
-END_OF_FRAME = b"\x1b[?2026l"
-
-
-def screen_after(output):
-    """Plays each whole frame in turn, since one may draw just the cells that have changed."""
-    cells, row, column = [[" "] * 80 for _ in range(24)], 0, 0
-    frames = output.rpartition(END_OF_FRAME)[0].decode()
-    for numbers, command, char in re.findall(r"\x1b\[([ -?]*)([@-~])|(.)", frames):
-        if command == "H":
-            row, column = (int(number) - 1 for number in (numbers or "1;1").split(";"))
-        elif command == "K":
-            first = 0 if numbers == "2" else column
-            cells[row][first:] = " " * (80 - first)
-        elif char and column < 80:
-            cells[row][column] = char
-            column += 1
-    return "\n".join("".join(line) for line in cells)
-
-
-class Copy:
-    """A run of the program that has opened plan.txt."""
-
-    def __init__(self, report, wrapper):
-        self.program, self.keyboard = start(report, "plan.txt", wrapper=wrapper)
-        self.output = b""
-
-    def press(self, keys):
-        os.write(self.keyboard, keys.encode())
-
-    def wait_for(self, *texts, seconds=5):
-        """Returns the screen once it shows one of the texts."""
-        deadline = time.monotonic() + seconds
-        while True:
-            screen = screen_after(self.output)
-            if any(text in screen for text in texts):
-                return screen
-
-            is_ready = select.select([self.keyboard], [], [], max(deadline - time.monotonic(), 0))[0]
-            assert is_ready, f"after {seconds} s it didn't show {texts}, but\n{screen}"
-            self.output += os.read(self.keyboard, 65536)
-
-    def quit(self):
-        self.press("q")
-        assert self.program.wait(30) == 0
 
 
 @contextlib.contextmanager
-def running(report, wrapper=()):
-    copy = Copy(report, wrapper)
-    try:
+def plan_opened(report, wrapper=()):
+    """Runs a copy of the program on plan.txt."""
+    with Program(report, "plan.txt", wrapper=wrapper) as copy:
         copy.wait_for("Report on plan.txt", seconds=30)
         yield copy
-    finally:
-        if copy.program.poll() is None:
-            os.killpg(copy.program.pid, signal.SIGKILL)
 
 
 def save_example():
@@ -85,7 +36,7 @@ def save_example():
 def check_failed_close(number):
     example_with = save_example()
     fault = ["-P", "plan.txt", "-e", f"inject=close:error=EIO:when={number}"]
-    with running("report.txt", STRACE + fault) as copy:
+    with plan_opened("report.txt", STRACE + fault) as copy:
         copy.press("\t+")
         copy.wait_for("unsaved")
         copy.press("s")
@@ -105,7 +56,7 @@ def check_failed_close(number):
 def check_stalled_copy():
     example_with = save_example()
     stall = ["-e", "inject=renameat,renameat2:delay_enter=15000000:when=1"]
-    with running("first.txt", STRACE + stall) as first, running("second.txt") as second:
+    with plan_opened("first.txt", STRACE + stall) as first, plan_opened("second.txt") as second:
         first.press("\t+s")
         deadline = time.monotonic() + 30
         while not glob.glob(".plan.txt*"):  # Its save has begun once there's a hidden file.
@@ -131,7 +82,7 @@ def check_stalled_copy():
 def check_leased_file():
     example_with = save_example()
     signal.signal(signal.SIGIO, signal.SIG_IGN)  # This is the request to give a lease up.
-    with running("report.txt") as copy:
+    with plan_opened("report.txt") as copy:
         with open("plan.txt") as leased:
             try:
                 fcntl.fcntl(leased, fcntl.F_SETLEASE, fcntl.F_WRLCK)
