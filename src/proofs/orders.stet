@@ -55,9 +55,8 @@ proof fn unbeaten_group_stands_in(blocs: [Bloc], lines: [Line], other: [Line]) {
       survivor(blocs, other) is some(winner) and group.has(winner)
     }
   } by {
-    // The other outline has no new rival, so the lemma for one outline applies to it.
-    prove is_unbeaten(blocs, other, group)
-    unbeaten_group_stands(blocs, other, group)
+    prove is_unbeaten(blocs, other, group)      // The other outline has no new rival.
+    unbeaten_group_stands(blocs, other, group)  // So the lemma for one outline applies to it.
   }
 }
 
