@@ -39,7 +39,7 @@ These are the ones that neither SPEC.md nor README.md gives.
   its letter and at least eight characters of its title, or seven wide ones if it's five deep. Deeper
   than that, its indentation gives way if they need the room.
 - If the selected version can't win, `w` changes nothing, and says whether it's the standing text that
-  stops it. On the example, `w` nests no deeper than an amendment to an amendment.
+  stops it. On the example that `x` loads, `w` nests no deeper than an amendment to an amendment.
 
 ### What's typed
 - A title or a bloc's name can't be blank, but two may be the same.

@@ -111,6 +111,28 @@ test "--report prints a saved plan's report, or a printed one's, with no termina
   expect main() == 0 and Stdout.out == report.printed(Plan.example()) and Log.lines.is_empty()
 }
 
+const readme: [u8] = embed "../README.md"
+
+// Returns the indented block that follows these words in README.md.
+fn readme_block(lead: Str) -> Text {
+  text = readme.utf8_lossy()
+  (_, some(rest)) = text.cut_text("{lead}\n\n") else panic("README.md doesn't say {lead}")
+  var block = ""
+  for line in rest.lines() {
+    if not line.is_empty() and not line.starts_with("    ") { break }
+    block.add("{line.trim_prefix("    ")}\n")
+  }
+
+  block.trim_suffix("\n")
+}
+
+test "the example in README.md runs as it's shown" {
+  run_as_written()
+  Fs.write_file("plan.txt", readme_block("as `plan.txt`:"))
+  Env.arguments = ["--report", "plan.txt"]
+  expect main() == 0 and Stdout.out == readme_block("prints this:")
+}
+
 test "an agenda's tenth count lines up under its question, and its numbers have no commas" {
   run_as_written()
   motions = first_versions(11).map(version => "  {version} (x)\n").join("")
