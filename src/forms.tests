@@ -1,10 +1,10 @@
 // Types and pastes into the forms for a title and a bloc.
 import system { FakeDisk }
 import ./plan { Plan }
+import ./report
 import ./trial { after }
 import ./typing { clear_field, down, escape, keys_for_bloc, keys_for_board, pasted }
 import ./version { Version }
-import ./report
 
 with Fs, Disk, FileInfo, FileControl = FakeDisk.new()
 

@@ -26,8 +26,7 @@ spec fn has_all_of(margins: [Map<Int, i128>], ring: [Int]) -> Bool {
 }
 
 // The margins are true, and each majority that's part of a circle has one. A proof's lists have
-// no size limit, and the lemmas below are proved much sooner if they know that a position is a
-// Size.
+// no size limit, and the lemmas below are proved much sooner once a position fits in a Size.
 spec fn covers_circles(blocs: [Bloc], versions: [Version], margins: [Map<Int, i128>]) -> Bool {
   margins.size == versions.size
     and versions.size <= Size.largest()
